@@ -1,0 +1,39 @@
+// Cuts a file into its declarations, and finds places in it again.
+import scan
+import ./lexer
+import ./problems { Place }
+
+// One declaration's text, from its first token to its last, and its offset in the file.
+pub data Piece { text: Text, start: Size }
+
+pub fn split(file: Str) -> List<Piece> {
+  tokens = lexer.tokenize(file)
+  var pieces = List<Piece>(), first = 0, open_braces = 0
+  for at, token in tokens {
+    if token.spelling == "\{" { open_braces += 1 }
+    if token.spelling == "}" { open_braces -= 1 }
+    if at + 1 == tokens.size or starts_declaration(tokens[at + 1..], open_braces) {
+      start = tokens[first].offset
+      pieces.push(Piece { text: file[start..token.offset + token.spelling.size], start })
+      first = at + 1
+      open_braces = 0
+    }
+  }
+
+  pieces
+}
+
+// `fn` also starts a method, which is in braces, and a function's value or type, which has no name.
+fn starts_declaration(tokens: [lexer.Token], open_braces: Int) -> Bool {
+  match tokens[0].spelling {
+    "type" | "record" | "interface" | "impl" => true
+    "fn" => open_braces <= 0 and tokens.get(1)?.spelling != "("
+    else => false
+  }
+}
+
+// The compiler numbers the declarations in the order of their texts.
+pub fn locate(file: Str, place: Place) -> scan.Position {
+  pieces = split(file).sorted_by(piece => piece.text[..])
+  scan.position(file, pieces[place.declaration].start + place.offset)
+}

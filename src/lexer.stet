@@ -12,41 +12,12 @@ pub type Kind =
 
 pub data Token { kind: Kind, spelling: Text, offset: Size }
 
-const keywords: List<Text> = [
-  "else", "extends", "fn", "if", "impl", "in", "interface", "let", "match", "record", "then",
-  "type", "where", "_",
-]
+const keywords = words("else extends fn if impl in interface let match record then type where _")
 
 // A symbol comes before any that it starts with.
-const symbols: List<Text> = [
-  "->",
-  "=>",
-  "==",
-  "!=",
-  "<=",
-  ">=",
-  "&&",
-  "||",
-  "++",
-  "(",
-  ")",
-  "[",
-  "]",
-  "{", "}",
-  ",",
-  ":",
-  ".",
-  "=",
-  "|",
-  "<",
-  ">",
-  "+",
-  "-",
-  "*",
-  "/",
-  "%",
-  "!",
-]
+const symbols = words(`-> => == != <= >= && || ++ ( ) [ ] { } , : . = | < > + - * / % !`)
+
+fn words(text: Str) -> List<Text> { text.words().map(word => copy word) }
 
 const word_characters = ascii_set_where(c => c is 'a'..='z' | 'A'..='Z' | '0'..='9' | '_')
 

@@ -27,3 +27,7 @@ test "a quoted text reads back" (value: Text) {
 test "each token is spelled as the text has it" (text: Text) {
   for token in tokenize(text) { expect text[token.offset..].starts_with(token.spelling) }
 }
+
+test "braces and commas are symbols" {
+  expect kinds(`{a, }`) == [:symbol, :lower_name, :symbol, :symbol]
+}

@@ -5,8 +5,22 @@
 pub data Place { declaration: Int, offset: Int }
 
 // The details are further lines, which explain the message.
-pub data Problem { place: Place?, message: Text, details: List<Text> = [] }
+pub data Problem {
+  place: Place?,
+  message: Text,
+  details: List<Text> = [],
+  is_too_deep: Bool = false,
+}
 
 pub fn Place.problem(self, message: Str, details: [Text] = []) -> Problem {
   Problem { place: self, message, details }
+}
+
+// How deeply an expression or a type may nest. The compiler recurses on both, so without a limit
+// a long enough input would overflow its stack.
+pub const nesting_limit = 1000
+
+pub fn Place.too_deep(self) -> Problem {
+  message = "an expression or a type here nests more than {nesting_limit} levels deep"
+  Problem { place: self, message, is_too_deep: true }
 }

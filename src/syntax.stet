@@ -1,0 +1,49 @@
+// The syntax tree, both of a source program and of what it compiles to.
+import ./problems { Place }
+import ./types { Type }
+
+pub data Expr { place: Place, form: Frozen<Form> }
+
+pub fn Expr.new(place: Place, take form: Form) -> Expr { Expr { place, form: Frozen.of(form) } }
+
+pub type Form =
+  | number(Int)
+  | string(Text)
+  | name(Text)  // a variable, a function, a method or a constructor
+  | list(List<Expr>)
+  | record(Text, List<Binding>)
+  | field(Expr, Text)
+  | call(Expr, List<Expr>)
+  | lambda(List<Parameter>, Expr)
+  | let_in(List<Binding>, Expr)
+  | if_else(Expr, Expr, Expr)
+  | matching(Expr, List<Arm>)
+  | annotated(Expr, Type)
+  | negated(Expr)
+  | inverted(Expr)
+  | binary(Operator, Expr, Expr)
+
+// This takes the place of a name that isn't needed, and of a constructor to match all the others.
+pub const wildcard = "_"
+
+pub data Binding { name: Text, value: Expr }
+pub data Parameter { name: Text, annotation: Type? }
+pub data Arm { place: Place, constructor: Text, names: List<Text>, body: Expr }
+
+// No operator is overloaded, so each has one type for its operands.
+pub table Operator | symbol: Str | precedence: Int | operands: Str | returns: Str {
+  either           | "||"        | 1               | "Bool"        | "Bool"
+  both             | "&&"        | 2               | "Bool"        | "Bool"
+  equal            | "=="        | 3               | "Int"         | "Bool"
+  unequal          | "!="        | 3               | "Int"         | "Bool"
+  less             | "<"         | 3               | "Int"         | "Bool"
+  at_most          | "<="        | 3               | "Int"         | "Bool"
+  greater          | ">"         | 3               | "Int"         | "Bool"
+  at_least         | ">="        | 3               | "Int"         | "Bool"
+  join             | "++"        | 4               | "Text"        | "Text"
+  add              | "+"         | 5               | "Int"         | "Int"
+  subtract         | "-"         | 5               | "Int"         | "Int"
+  multiply         | "*"         | 6               | "Int"         | "Int"
+  divide           | "/"         | 6               | "Int"         | "Int"
+  remainder        | "%"         | 6               | "Int"         | "Int"
+}

@@ -1,0 +1,30 @@
+// The types of the source language.
+
+pub type Type =
+  | named(Text, List<Type>)
+  | variable(Text)  // A signature's own, which stands for whatever type the caller chooses.
+  | unknown(Int)    // One that inference hasn't worked out.
+
+// A function type is named by this keyword, and its arguments are its parameters and then its
+// result.
+pub const function_name = "fn"
+
+pub fn plain(name: Str) -> Type { :named(name, []) }
+pub fn list_of(item: Type) -> Type { :named("List", [item]) }
+
+pub fn function(parameters: [Type], returns: Type) -> Type {
+  :named(function_name, parameters + [returns])
+}
+
+pub fn Type.text(self) -> Text {
+  match self {
+    :variable(name) => name
+    :unknown(_) => "?"
+    :named(name, arguments) if name == function_name and arguments.last() is some(returns) =>
+      "fn({list_text(arguments[..arguments.size - 1])}) -> {returns.text()}"
+    :named(name, []) => name
+    :named(name, arguments) => "{name}[{list_text(arguments)}]"
+  }
+}
+
+pub fn list_text(types: [Type]) -> Text { types.map(each => each.text()).join(", ") }

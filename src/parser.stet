@@ -1,7 +1,12 @@
 // Reads tokens into a syntax tree, by recursive descent.
+part declaration_parser
+
 import ./lexer { Kind, Token }
 import ./problems { Place, nesting_limit }
-import ./syntax { Arm, Binding, Expr, Form, Operator, Parameter, wildcard }
+import ./syntax {
+  Arm, Assumption, Binding, Constructor, DataType, Expr, Form, Function, Header, Impl, Interface,
+  Operator, Parameter, Program, Signature, Typed, wildcard,
+}
 import ./types { Type }
 
 type Parser { declaration: Int, tokens: List<Token>, end: Int, at: Int = 0 }

@@ -46,3 +46,41 @@ test "deep nesting is refused" {
   expect form_of("(".repeat(1001)) fails TooDeep {}
   expect Parser(0, "List[".repeat(1001)).type_term() fails TooDeep {}
 }
+
+test "each kind of declaration" {
+  program = parse([
+    "type Maybe[a] = None | Some(a)",
+    `record Point { x: Int, y: Int }`,
+    `interface Ord[a] extends Eq[a], Show[a] { fn less(x: a, y: a) -> Bool fn least() -> a }`,
+    `impl Eq[List[a]] where Eq[a] { fn f() -> Int = 1 fn g() -> Int = 2 }`,
+    "fn same(x: a, _: Int) -> a where Eq[a] = x",
+  ])
+
+  expect program.data_types.map(each => each.shape) is [:cases([_, _]), :fields([_, _])]
+  expect program.interfaces is [Interface { parents: ["Eq", "Show"], methods: [_, _], .. }]
+  expect program.impls[0].header.text() == "impl Eq[List[a]]" and program.impls[0].methods.size == 2
+  signature = program.functions[0].signature
+  expect signature.term().text() == "fn(a, Int) -> a"
+  expect signature.assumptions == [Assumption { interface: "Eq", variable: "a" }]
+  expect signature.place == Place { declaration: 4, offset: 3 }
+}
+
+fn declaration_complaint(text: Str) -> Text {
+  _ = parse([text]) catch problem { return problem.message }
+  "accepted"
+}
+
+test "mistakes in declarations" {
+  for (text, message) in [
+    ("show", "expected `type`, `record`, `interface`, `impl` or `fn`, but found `show`"),
+    ("fn f(x) -> Int = 1", "expected `:`, but found `)`"),
+    ("fn f() -> Int = 1 2", "expected the end of the declaration, but found `2`"),
+    ("fn f() -> Int where Eq[Int] = 1", "expected a type variable, in lower case, but found `Int`"),
+    (`interface A[a] extends B[b] {}`, "A[a] can only extend an interface of a, not B[b]"),
+    (`impl A[Int] {`, "expected `fn` or `}`, but the declaration ends here"),
+  ] {
+    expect declaration_complaint(text) == message
+  }
+
+  expect parse(["fn f() -> Int = " + "-".repeat(2000)]) fails Problem { is_too_deep: true, .. }
+}

@@ -47,3 +47,48 @@ pub table Operator | symbol: Str | precedence: Int | operands: Str | returns: St
   divide           | "/"         | 6               | "Int"         | "Int"
   remainder        | "%"         | 6               | "Int"         | "Int"
 }
+
+// `Show[a]` in a `where` clause: the caller has to supply that interface for that variable.
+pub data Assumption { interface: Text, variable: Text }
+
+pub data Signature {
+  place: Place,
+  name: Text,
+  parameters: List<Typed>,
+  returns: Type,
+  assumptions: List<Assumption> = [],
+}
+
+// A parameter, or a record's field.
+pub data Typed { name: Text, term: Type }
+
+pub data Function { signature: Signature, body: Expr }
+pub data Constructor { name: Text, fields: List<Type> }
+pub type Shape = cases(List<Constructor>) | fields(List<Typed>)
+pub data DataType { place: Place, name: Text, variables: List<Text>, shape: Shape }
+
+pub data Interface {
+  place: Place,
+  name: Text,
+  variable: Text,
+  parents: List<Text>,
+  methods: List<Signature>,
+}
+
+// An impl for all the types that fit its head, such as `List[a]`.
+pub data Header { interface: Text, head: Type, assumptions: List<Assumption> }
+pub data Impl { place: Place, header: Header, methods: List<Function> }
+
+pub data Program {
+  data_types: List<DataType> = [],
+  interfaces: List<Interface> = [],
+  impls: List<Impl> = [],
+  functions: List<Function> = [],
+}
+
+pub fn Signature.term(self) -> Type {
+  types.function(@parameters.map(parameter => parameter.term), @returns)
+}
+
+pub fn Assumption.text(self) -> Text { "{@interface}[{@variable}]" }
+pub fn Header.text(self) -> Text { "impl {@interface}[{@head.text()}]" }

@@ -1,3 +1,4 @@
+import ./printer
 import ./problems { Problem }
 
 fn form_of(text: Str) -> Form { Parser(0, text).expression().form.value }
@@ -83,4 +84,41 @@ test "mistakes in declarations" {
   }
 
   expect parse(["fn f() -> Int = " + "-".repeat(2000)]) fails Problem { is_too_deep: true, .. }
+}
+
+// Each step wraps the expression so far in one more form, on one side or another.
+table Wrapper      | template: Str {
+  left_sum         | `@ + 1`
+  right_difference | `1 - @`
+  left_product     | `@ * 2`
+  comparison       | `@ < @`
+  logic            | `Nil || @ && a`
+  prefixes         | `-@ ++ !@`
+  field            | `@.f`
+  call             | `@(a, @)`
+  lambda           | `fn(x, y: List[a]) => @`
+  binding          | `let x = @ in @`
+  branches         | `if @ then "a\\" else @`
+  subject          | `match @ { A(x, _) => 1, _ => Nil }`
+  arm              | `match Nil { A => @ }`
+  record           | `R { x: [@], y: R {} }`
+  annotation       | `(@: Int)`
+}
+
+type Wrappers = List<Wrapper> where it.size <= 8
+
+// Every token is given offset 0, so that trees are equal whatever their layout was.
+fn tree_without_places(text: Str) -> Expr {
+  var parser = Parser(0, text)
+  for edit token in parser.tokens { token.offset = 0 }
+  tree = parser.expression()
+  expect parser.at == parser.tokens.size
+  tree
+}
+
+test "a printed expression reads back as the same tree" (wrappers: Wrappers) {
+  var text = "Nil"
+  for wrapper in wrappers { text = wrapper.template.replace("@", "({text})") }
+  tree = tree_without_places(text)
+  expect tree_without_places(printer.expression(tree)) == tree
 }

@@ -24,3 +24,12 @@ pub fn Place.too_deep(self) -> Problem {
   message = "an expression or a type here nests more than {nesting_limit} levels deep"
   Problem { place: self, message, is_too_deep: true }
 }
+
+// Fails if a name is in the list twice. `noun` says what the names are.
+pub fn Place.refuse_repeats(self, noun: Str, names: [Text]) {
+  var seen = Set<Text>()
+  for name in names {
+    if name != "_" and seen.has(name) { fail @problem("the {noun} {name} appears twice") }
+    seen.add(name)
+  }
+}

@@ -92,3 +92,5 @@ pub fn Signature.term(self) -> Type {
 
 pub fn Assumption.text(self) -> Text { "{@interface}[{@variable}]" }
 pub fn Header.text(self) -> Text { "impl {@interface}[{@head.text()}]" }
+
+pub fn DataType.term(self) -> Type { :named(@name, @variables.map(name => Type.variable(name))) }

@@ -28,3 +28,20 @@ pub fn Type.text(self) -> Text {
 }
 
 pub fn list_text(types: [Type]) -> Text { types.map(each => each.text()).join(", ") }
+
+// From left to right, with any repeats.
+pub fn Type.variables(self) -> List<Text> {
+  match self {
+    :named(_, arguments) => arguments.flat_map(argument => argument.variables())
+    :variable(name) => [name]
+    :unknown(_) => []
+  }
+}
+
+pub fn Type.substituted(self, choices: Map<Text, Type>) -> Type {
+  match self {
+    :named(name, arguments) => :named(name, arguments.map(each => each.substituted(choices)))
+    :variable(name) if choices.get(name) is some(chosen) => chosen
+    else => self
+  }
+}

@@ -1,0 +1,106 @@
+// The names that a program declares, and the checks that its declarations are well formed.
+import ./builtins { Builtin }
+import ./problems { Place }
+import ./syntax { Assumption, DataType, Program, Signature }
+import ./types { Type }
+
+// A function or a constructor. Each use chooses its own types for the variables in `term`.
+pub data Global { role: Role, term: Type, assumptions: List<Assumption> = [] }
+
+pub type Role = function | constructor(of: Text, field_count: Int)
+
+pub type Definitions {
+  pub readonly data_types: Map<Text, DataType> = Map(),
+  pub readonly globals: Map<Text, Global> = Map(),
+}
+
+pub fn Definitions.new(program: Program) -> Definitions {
+  var definitions = Definitions {}
+  for builtin in Builtin.all {
+    definitions.globals[builtin.name] = Global { role: :function, term: builtin.term() }
+  }
+
+  // Every type is named before any is used, so that declarations can come in any order.
+  data_types = builtins.data_types() + program.data_types
+  for declared in data_types {
+    definitions.check_is_new_type(declared.place, declared.name)
+    definitions.data_types[declared.name] = declared
+  }
+
+  for declared in data_types { definitions.add_contents(declared) }
+  for function in program.functions { definitions.add_function(function.signature, :function) }
+  definitions
+}
+
+fn Definitions.check_is_new_type(self, place: Place, name: Str) {
+  if builtins.primitive_types.has(name) or @data_types.has(name) {
+    fail place.problem("the name {name} is already taken")
+  }
+}
+
+fn Definitions.add_global(edit self, place: Place, name: Str, take global: Global) {
+  if @globals.has(name) { fail place.problem("the name {name} is already taken") }
+  @globals[name] = global
+}
+
+fn Definitions.add_contents(edit self, declared: DataType) {
+  place = declared.place
+  place.refuse_repeats("type variable", declared.variables)
+  match declared.shape {
+    :fields(fields) => {
+      place.refuse_repeats("field", fields.map(field => field.name))
+      for field in fields { @check_type(place, field.term, declared.variables) }
+    }
+    :cases(cases) => for case in cases {
+      for field in case.fields { @check_type(place, field, declared.variables) }
+      term = if case.fields.is_empty() {
+        declared.term()
+      } else {
+        types.function(case.fields, declared.term())
+      }
+
+      @add_global(place, case.name, Global {
+        role: :constructor(declared.name, case.fields.size),
+        term,
+      })
+    }
+  }
+}
+
+fn Definitions.add_function(edit self, signature: Signature, take role: Role) {
+  term = signature.term()
+  signature.place.refuse_repeats("parameter", signature.parameters.map(each => each.name))
+  @check_type(signature.place, term, term.variables())
+  @add_global(signature.place, signature.name, Global {
+    role,
+    term,
+    assumptions: signature.assumptions,
+  })
+}
+
+// Fails unless the type is made of declared types, fully applied, and of these variables.
+pub fn Definitions.check_type(self, place: Place, term: Type, variables: [Text]) {
+  match term {
+    :variable(name) if not variables.has(name) =>
+      fail place.problem("the type variable {name} isn't in scope")
+    :named(name, arguments) => {
+      if name != types.function_name {
+        wanted = @arity(place, name)
+        if arguments.size != wanted {
+          fail place.problem(
+            "{name} takes {wanted.with_noun("type", "types")}, but is given {arguments.size}"
+          )
+        }
+      }
+
+      for argument in arguments { @check_type(place, argument, variables) }
+    }
+    else => {}
+  }
+}
+
+fn Definitions.arity(self, place: Place, name: Str) -> Int {
+  if builtins.primitive_types.has(name) { return 0 }
+  declared = @data_types.get(name) else fail place.problem("there's no type named {name}")
+  declared.variables.size
+}

@@ -1,13 +1,13 @@
 // The names that a program declares, and the checks that its declarations are well formed.
 import ./builtins { Builtin }
 import ./problems { Place }
-import ./syntax { Assumption, DataType, Program, Signature }
+import ./syntax { Assumption, Constructor, DataType, Program, Signature }
 import ./types { Type }
 
 // A function or a constructor. Each use chooses its own types for the variables in `term`.
 pub data Global { role: Role, term: Type, assumptions: List<Assumption> = [] }
 
-pub type Role = function | constructor(of: Text, field_count: Int)
+pub type Role = function | constructor(type_name: Text)
 
 pub type Definitions {
   pub readonly data_types: Map<Text, DataType> = Map(),
@@ -59,10 +59,7 @@ fn Definitions.add_contents(edit self, declared: DataType) {
         types.function(case.fields, declared.term())
       }
 
-      @add_global(place, case.name, Global {
-        role: :constructor(declared.name, case.fields.size),
-        term,
-      })
+      @add_global(place, case.name, Global { role: :constructor(declared.name), term })
     }
   }
 }
@@ -103,4 +100,11 @@ fn Definitions.arity(self, place: Place, name: Str) -> Int {
   if builtins.primitive_types.has(name) { return 0 }
   declared = @data_types.get(name) else fail place.problem("there's no type named {name}")
   declared.variables.size
+}
+
+// All the constructors of the type that has this one. It's empty if no type does.
+pub fn Definitions.siblings(self, constructor: Str) -> [Constructor] {
+  some(:constructor(type_name)) = @globals.get(constructor)?.role else return []
+  :cases(cases) = @data_types[type_name].shape else panic("only a variant type has constructors")
+  cases
 }

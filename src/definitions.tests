@@ -16,7 +16,7 @@ test "constructors and functions get their types, and may use a type that comes 
   expect globals["Node"].term.text() == "fn(a, Forest[a]) -> Tree[a]"
   expect globals["Bare"].term.text() == "Forest[a]"
   expect globals["f"].term.text() == "fn(a) -> Int"
-  expect globals["Cons"].role == :constructor("List", 2)
+  expect globals["Cons"].role == :constructor("List")
 }
 
 test "a name is declared once" {

@@ -198,12 +198,7 @@ fn Checker.check_arm(edit self, arm: Arm, subject_type: Type, expected: Type) {
 
   locals = arm.names.map(name => Typed { name, term: @unifier.fresh() })
   built = @unifier.fresh()
-  shape = if locals.is_empty() {
-    built
-  } else {
-    types.function(locals.map(local => local.term), built)
-  }
-
+  shape = types.constructor(locals.map(local => local.term), built)
   @agree(arm.place, shape, @type_of_name(arm.place, arm.constructor))
   @agree(arm.place, subject_type, built)
   @check_with(locals, arm.body, expected)

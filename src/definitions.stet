@@ -53,12 +53,7 @@ fn Definitions.add_contents(edit self, declared: DataType) {
     }
     :cases(cases) => for case in cases {
       for field in case.fields { @check_type(place, field, declared.variables) }
-      term = if case.fields.is_empty() {
-        declared.term()
-      } else {
-        types.function(case.fields, declared.term())
-      }
-
+      term = types.constructor(case.fields, declared.term())
       @add_global(place, case.name, Global { role: :constructor(declared.name), term })
     }
   }

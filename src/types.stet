@@ -16,6 +16,11 @@ pub fn function(parameters: [Type], returns: Type) -> Type {
   :named(function_name, parameters + [returns])
 }
 
+// A constructor with no fields is a value, and not a function.
+pub fn constructor(fields: [Type], built: Type) -> Type {
+  if fields.is_empty() { built } else { function(fields, built) }
+}
+
 pub fn Type.text(self) -> Text {
   match self {
     :variable(name) => name

@@ -1,0 +1,58 @@
+// Which types an impl applies to. Its head, such as `Pair[a, Int]`, is a pattern in which each
+// variable appears once, and stands for any type.
+import ./types { Type }
+
+pub spec fn fits(head: Type, subject: Type) -> Bool {
+  :named(name, parts) = head else return true
+  :named(subject_name, arguments) = subject else return false
+  name == subject_name
+    and parts.size == arguments.size
+    and every at in 0..parts.size { fits(parts[at], arguments[at]) }
+}
+
+pub fn matches(head: Type, subject: Type) -> Bool {
+  claim result == fits(head, subject)
+  claim terminates
+
+  :named(name, parts) = head else return true
+  :named(subject_name, arguments) = subject else return false
+  if name != subject_name or parts.size != arguments.size { return false }
+  for at, part in parts {
+    if not matches(part, arguments[at]) { return false }
+  }
+
+  true
+}
+
+// Returns a type that both heads apply to, if there's one.
+pub fn common_type(first: Type, second: Type) -> Type? {
+  claim if result is some(common) { fits(first, common) and fits(second, common) }
+  claim if result is none {
+    every subject: Type { not (fits(first, subject) and fits(second, subject)) }
+  }
+
+  proof fits_itself(first)
+  proof fits_itself(second)
+  :named(name, firsts) = first else return second
+  :named(second_name, seconds) = second else return first
+  if name != second_name or firsts.size != seconds.size { return none }
+  var arguments = List<Type>()
+  for at, part in firsts {
+    invariant arguments.size == at
+    invariant every done in 0..at {
+      fits(firsts[done], arguments[done]) and fits(seconds[done], arguments[done])
+    }
+
+    arguments.push(try common_type(part, seconds[at]))
+  }
+
+  :named(name, arguments)
+}
+
+proof fn fits_itself(head: Type) {
+  claim fits(head, head)
+
+  if head is :named(_, parts) {
+    prove every at in 0..parts.size { fits(parts[at], parts[at]) } by { fits_itself(parts[at]) }
+  }
+}

@@ -108,6 +108,12 @@ fn Parser.impl(edit self) -> Impl {
   interface = @upper_name("an interface's name")
   @skip("[")
   head = @type_term()
+  if head is not :named(_, _) {
+    fail place.problem(
+      "an impl has to be for a type such as Int or List[a], and not for a variable"
+    )
+  }
+
   @skip("]")
   header = Header { interface, head, assumptions: @assumptions_after("where") }
   Impl { place, header, methods: @methods(parser => parser.function()) }

@@ -56,3 +56,36 @@ proof fn fits_itself(head: Type) {
     prove every at in 0..parts.size { fits(parts[at], parts[at]) } by { fits_itself(parts[at]) }
   }
 }
+
+// Whether `part` is where `subject` has what `head` calls `variable`.
+pub spec fn stands_for(head: Type, subject: Type, variable: Text, part: Type) -> Bool {
+  :named(_, parts) =
+    head else return head is :variable(name) and name == variable and part == subject
+  :named(_, arguments) = subject else return false
+  any at in 0..parts.size {
+    at < arguments.size and stands_for(parts[at], arguments[at], variable, part)
+  }
+}
+
+pub spec fn node_count(term: Type) -> Int {
+  claim result >= 1
+
+  :named(_, arguments) = term else return 1
+  1 + arguments.sum(argument => node_count(argument))
+}
+
+// Returns what the variable stands for, or none if the head doesn't have it.
+pub fn part_for(head: Type, subject: Type, variable: Text) -> Type? {
+  claim if result is some(part) { stands_for(head, subject, variable, part) }
+  claim if result is some(part) { node_count(part) <= node_count(subject) }
+  claim if result is some(part) and head is :named(_, _) { node_count(part) < node_count(subject) }
+
+  if head is :variable(name) and name == variable { return subject }
+  :named(_, parts) = head else return none
+  :named(_, arguments) = subject else return none
+  for at, inner in parts {
+    if part_for(inner, arguments[at], variable) is some(part) { return part }
+  }
+
+  none
+}

@@ -78,6 +78,7 @@ test "mistakes in declarations" {
     ("fn f() -> Int = 1 2", "expected the end of the declaration, but found `2`"),
     ("fn f() -> Int where Eq[Int] = 1", "expected a type variable, in lower case, but found `Int`"),
     (`interface A[a] extends B[b] {}`, "A[a] can only extend an interface of a, not B[b]"),
+    (`impl A[a] {}`, "an impl has to be for a type such as Int or List[a], and not for a variable"),
     (`impl A[Int] {`, "expected `fn` or `}`, but the declaration ends here"),
   ] {
     expect declaration_complaint(text) == message

@@ -75,8 +75,11 @@ pub data Interface {
   methods: List<Signature>,
 }
 
-// An impl for all the types that fit its head, such as `List[a]`.
+// An impl is for all the types that fit its head, such as `List[a]`. A head is never just a
+// variable, so what the impl assumes is always about a smaller type than what it provides.
 pub data Header { interface: Text, head: Type, assumptions: List<Assumption> }
+  where head is :named(_, _)
+
 pub data Impl { place: Place, header: Header, methods: List<Function> }
 
 pub data Program {

@@ -1,17 +1,26 @@
 // The names that a program declares, and the checks that its declarations are well formed.
+part interface_rules
+
+import graph
 import ./builtins { Builtin }
+import ./givens { Parents }
+import ./impl_table { ImplTable }
 import ./problems { Place }
-import ./syntax { Assumption, Constructor, DataType, Program, Signature }
+import ./syntax { Assumption, Constructor, DataType, Impl, Interface, Program, Signature }
 import ./types { Type }
 
-// A function or a constructor. Each use chooses its own types for the variables in `term`.
+// A function, a method or a constructor. Each use chooses its own types for the variables in
+// `term`.
 pub data Global { role: Role, term: Type, assumptions: List<Assumption> = [] }
 
-pub type Role = function | constructor(type_name: Text)
+pub type Role = function | method | constructor(type_name: Text)
 
 pub type Definitions {
   pub readonly data_types: Map<Text, DataType> = Map(),
   pub readonly globals: Map<Text, Global> = Map(),
+  pub readonly interfaces: Map<Text, Interface> = Map(),
+  pub readonly parents: Parents = Map(),
+  pub readonly impls: ImplTable = ImplTable(),
 }
 
 pub fn Definitions.new(program: Program) -> Definitions {
@@ -20,20 +29,32 @@ pub fn Definitions.new(program: Program) -> Definitions {
     definitions.globals[builtin.name] = Global { role: :function, term: builtin.term() }
   }
 
-  // Every type is named before any is used, so that declarations can come in any order.
+  // Every type and interface is named before any is used, so they can come in any order.
   data_types = builtins.data_types() + program.data_types
   for declared in data_types {
     definitions.check_is_new_type(declared.place, declared.name)
     definitions.data_types[declared.name] = declared
   }
 
+  for interface in program.interfaces {
+    definitions.check_is_new_type(interface.place, interface.name)
+    definitions.interfaces[interface.name] = interface
+  }
+
   for declared in data_types { definitions.add_contents(declared) }
-  for function in program.functions { definitions.add_function(function.signature, :function) }
+  for interface in program.interfaces { definitions.add_interface(interface) }
+  definitions.refuse_parent_cycles()
+  for impl in program.impls { definitions.add_impl(impl) }
+  for function in program.functions {
+    definitions.add_function(function.signature, :function, function.signature.assumptions)
+  }
+
   definitions
 }
 
+// An interface compiles to a record of the same name, so it can't share a name with a type.
 fn Definitions.check_is_new_type(self, place: Place, name: Str) {
-  if builtins.primitive_types.has(name) or @data_types.has(name) {
+  if builtins.primitive_types.has(name) or @data_types.has(name) or @interfaces.has(name) {
     fail place.problem("the name {name} is already taken")
   }
 }
@@ -59,15 +80,17 @@ fn Definitions.add_contents(edit self, declared: DataType) {
   }
 }
 
-fn Definitions.add_function(edit self, signature: Signature, take role: Role) {
+fn Definitions.add_function(
+  edit self,
+  signature: Signature,
+  take role: Role,
+  assumptions: [Assumption],
+) {
   term = signature.term()
   signature.place.refuse_repeats("parameter", signature.parameters.map(each => each.name))
   @check_type(signature.place, term, term.variables())
-  @add_global(signature.place, signature.name, Global {
-    role,
-    term,
-    assumptions: signature.assumptions,
-  })
+  @check_assumptions(signature.place, assumptions, term)
+  @add_global(signature.place, signature.name, Global { role, term, assumptions })
 }
 
 // Fails unless the type is made of declared types, fully applied, and of these variables.
@@ -93,6 +116,7 @@ pub fn Definitions.check_type(self, place: Place, term: Type, variables: [Text])
 
 fn Definitions.arity(self, place: Place, name: Str) -> Int {
   if builtins.primitive_types.has(name) { return 0 }
+  if @interfaces.has(name) { fail place.problem("{name} is an interface, and not a type") }
   declared = @data_types.get(name) else fail place.problem("there's no type named {name}")
   declared.variables.size
 }

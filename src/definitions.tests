@@ -36,3 +36,67 @@ test "types have to be well formed" {
   expect complaint(["fn f() -> List = Nil"]) == "List takes 1 type, but is given 0"
   expect complaint(["fn f(g: fn(Int[a]) -> a) -> a = 1"]) == "Int takes 0 types, but is given 1"
 }
+
+const show = `interface Show[a] { fn show(x: a) -> Text }`
+
+test "a method is a function that assumes its interface" {
+  method = definitions_of([show]).globals["show"]
+  expect method.role == :method and method.term.text() == "fn(a) -> Text"
+  expect method.assumptions == [Assumption { interface: "Show", variable: "a" }]
+}
+
+test "mistakes in interfaces and where clauses" {
+  for (declaration, message) in [
+    ("type Show = X", "the name Show is already taken"),
+    ("fn show() -> Int = 1", "the name show is already taken"),
+    ("fn f(x: Show[a]) -> Int = 1", "Show is an interface, and not a type"),
+    ("fn f(x: a) -> a where Eq[a] = x", "there's no interface named Eq"),
+    ("fn f(x: a) -> a where Show[b] = x", "Show[b] is about a variable that isn't in fn(a) -> a"),
+    ("fn f(x: a) -> a where Show[a], Show[a] = x", "the assumption Show[a] appears twice"),
+    (`interface A[a] extends B[a] {}`, "there's no interface named B"),
+    (`interface A[a] extends Show[a], Show[a] {}`, "the parent Show appears twice"),
+    (`interface A[a] extends A[a] {}`, "an interface can't be its own ancestor: A extends A"),
+    (`interface A[a] { fn f(x: a) -> b }`, "the type variable b isn't in scope"),
+    (`interface A[a] { fn f() -> Int }`, "f doesn't mention a, so no call could choose an impl"),
+    (
+      `interface A[a] { fn f() -> a where Show[a] }`,
+      "a method can't have a `where` clause of its own",
+    ),
+  ] {
+    expect complaint([show, declaration]) == message
+  }
+}
+
+test "a cycle of parents is named in order" {
+  expect complaint([
+    `interface A[a] extends C[a] {}`,
+    `interface B[a] extends A[a] {}`,
+    `interface C[a] extends B[a] {}`,
+  ]) == "an interface can't be its own ancestor: A extends C extends B extends A"
+}
+
+test "mistakes in impls" {
+  method = `fn show(x: Int) -> Text = ""`
+  for (declaration, message) in [
+    ("Show[Int] \{ {method} }", "accepted"),
+    (`Eq[Int] {}`, "there's no interface named Eq"),
+    (`Show[List] {}`, "List takes 1 type, but is given 0"),
+    (`Show[fn(a) -> a] {}`, "the type variable a appears twice"),
+    (`Show[List[a]] where Show[b] {}`, "Show[b] is about a variable that isn't in List[a]"),
+    (`Show[Int] {}`, "impl Show[Int] lacks the method show"),
+    ("Show[Int] \{ {method} {method} }", "the method show appears twice"),
+    (`Show[Int] { fn hide() -> Int = 1 }`, "Show has no method hide"),
+    ("Show[Bool] \{ {method} }", "show has to be fn(Bool) -> Text here, but is fn(Int) -> Text"),
+    (
+      `Show[List[a]] { fn show(x: List[a]) -> Text where Show[a] = "" }`,
+      "a method can't have a `where` clause of its own",
+    ),
+  ] {
+    expect complaint([show, "impl {declaration}"]) == message
+  }
+}
+
+test "overlapping impls are refused, though nothing uses them" {
+  expect complaint([`interface A[a] {}`, `impl A[List[a]] {}`, `impl A[List[Int]] {}`])
+    == "impl A[List[Int]] overlaps impl A[List[a]]"
+}

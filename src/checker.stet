@@ -1,19 +1,26 @@
 // Checks a function's body against its signature. The expected type is passed down into each
 // expression, and unknowns stand for the types that aren't known yet.
 import ./definitions { Definitions }
+import ./impl_table { Requirement }
 import ./problems { Place, nesting_limit }
 import ./syntax { Arm, Binding, Expr, Function, Parameter, Typed, wildcard }
 import ./types { Type }
 import ./unifier { Unifier }
+
+// A place where a body names a method, or a function that has a `where` clause. There's one
+// requirement for each of that name's assumptions.
+pub data Use { place: Place, name: Text, requirements: List<Requirement> }
 
 type Checker {
   definitions: read Definitions,
   type_variables: List<Text>,
   locals: List<Typed>,  // The innermost is last.
   unifier: Unifier,
+  overloaded: List<Use> = [],
 }
 
-pub fn check_function(definitions: Definitions, function: Function) {
+// Returns the body's overloaded uses, in the order that they're written.
+pub fn check_function(definitions: Definitions, function: Function) -> List<Use> {
   signature = function.signature
   var checker = Checker {
     definitions,
@@ -22,9 +29,20 @@ pub fn check_function(definitions: Definitions, function: Function) {
     unifier: Unifier(),
   }
 
-  checker.check(function.body, signature.returns) catch TooDeep {} {
-    fail signature.place.too_deep()
+  checker.check_body(function) catch TooDeep {} { fail signature.place.too_deep() }
+}
+
+fn Checker.check_body(edit self, function: Function) -> List<Use> {
+  @check(function.body, function.signature.returns)
+
+  // A use's types may be settled by something after it, so they're only read now.
+  for edit use in @overloaded {
+    for edit requirement in use.requirements {
+      requirement.subject = @unifier.resolved(requirement.subject)
+    }
   }
+
+  @overloaded
 }
 
 fn Checker.check(edit self, expr: Expr, expected: Type) {
@@ -104,7 +122,14 @@ fn Checker.check_operation(
 fn Checker.type_of_name(edit self, place: Place, name: Str) -> Type {
   if @locals.last_where(local => local.name == name) is some(local) { return local.term }
   global = @definitions.globals.get(name) else fail place.problem("{name} isn't defined")
-  global.term.substituted(@unifier.fresh_choices(global.term))
+  choices = @unifier.fresh_choices(global.term)
+  requirements = global.assumptions.map(assumption => Requirement {
+    interface: assumption.interface,
+    subject: choices[assumption.variable],
+  })
+
+  if not requirements.is_empty() { @overloaded.push(Use { place, name, requirements }) }
+  global.term.substituted(choices)
 }
 
 fn Checker.check_call(edit self, callee: Expr, arguments: [Expr], expected: Type) {

@@ -9,7 +9,7 @@ fn verdict(body: Str) -> Text {
     "type Color = Red | Green | Blue",
   ])
 
-  check_function(Definitions(program), program.functions[0]) catch problem {
+  _ = check_function(Definitions(program), program.functions[0]) catch problem {
     return problem.message
   }
 
@@ -79,4 +79,24 @@ test "a chain of operators or a type that's too deep is refused" {
   expect verdict("1" + " + 1".repeat(999)) == "accepted"
   expect verdict("1" + " + 1".repeat(1000)) == too_deep
   expect verdict("let x = [x] in ".repeat(1001) + "0") == too_deep
+}
+
+fn requirements_in(body: Str) -> List<Text> {
+  program = parser.parse([
+    "fn f(x: t) -> Text = {body}",
+    `interface Show[a] { fn show(x: a) -> Text fn blank() -> a }`,
+    `fn both(x: a, y: b) -> Text where Show[b], Show[a] = ""`,
+  ])
+
+  check_function(Definitions(program), program.functions[0]).flat_map(use => {
+    use.requirements.map(requirement => "{use.name}: {requirement.text()}")
+  })
+}
+
+test "each overloaded use is reported, with the types that the whole body settles on" {
+  expect requirements_in("both([x], 1)") == ["both: Show[Int]", "both: Show[List[t]]"]
+  expect requirements_in("let g = show in g([1])") == ["show: Show[List[Int]]"]
+  expect requirements_in("blank()") == ["blank: Show[Text]"]
+  expect requirements_in("show([])") == ["show: Show[List[?]]"]
+  expect requirements_in("let show = int_to_text in show(1)").is_empty()
 }

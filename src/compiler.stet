@@ -16,7 +16,7 @@ pub fn compile(declarations: [Text]) -> Compiled { compile_in_order(declarations
 fn compile_in_order(declarations: [Text]) -> Compiled {
   program = parser.parse(declarations)
   definitions = Definitions(program)
-  for function in program.functions { checker.check_function(definitions, function) }
+  for function in program.functions { _ = checker.check_function(definitions, function) }
   check_main(program)
   texts = program.data_types.map(printer.data_type) + program.functions.map(printer.function)
   Compiled { program, text: texts.join("\n\n") + "\n" }

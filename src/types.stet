@@ -50,3 +50,11 @@ pub fn Type.substituted(self, choices: Map<Text, Type>) -> Type {
     else => self
   }
 }
+
+pub fn Type.has_unknown(self) -> Bool {
+  match self {
+    :named(_, arguments) => arguments.any(argument => argument.has_unknown())
+    :variable(_) => false
+    :unknown(_) => true
+  }
+}

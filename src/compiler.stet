@@ -1,10 +1,11 @@
 // The whole compilation, from the declarations' texts to a program without overloading.
-import ./checker
 import ./definitions { Definitions }
+import ./names { Names }
 import ./parser
 import ./printer
 import ./problems { Problem }
 import ./syntax { Program }
+import ./translator { Translator }
 import ./types
 
 // The tree's places are those of the source, for the errors that running it may give.
@@ -14,10 +15,17 @@ pub data Compiled { program: Program, text: Text }
 pub fn compile(declarations: [Text]) -> Compiled { compile_in_order(declarations.sorted()) }
 
 fn compile_in_order(declarations: [Text]) -> Compiled {
-  program = parser.parse(declarations)
-  definitions = Definitions(program)
-  for function in program.functions { _ = checker.check_function(definitions, function) }
-  check_main(program)
+  source = parser.parse(declarations)
+  definitions = Definitions(source)
+  var translator = Translator(definitions, Names(declarations))
+  program = Program {
+    data_types: source.data_types
+      + source.interfaces.map(interface => translator.interface_record(interface)),
+    functions: source.impls.map(impl => translator.impl_builder(impl))
+      + source.functions.map(function => translator.function(function)),
+  }
+
+  check_main(source)
   texts = program.data_types.map(printer.data_type) + program.functions.map(printer.function)
   Compiled { program, text: texts.join("\n\n") + "\n" }
 }

@@ -1,0 +1,108 @@
+import ./machine
+import ./source
+
+const library = `
+  interface Show[a] { fn show(x: a) -> Text }
+  interface Loud[a] extends Show[a] { fn shout(x: a) -> Text }
+  impl Show[Int] { fn show(x: Int) -> Text = int_to_text(x) }
+  impl Loud[Int] { fn shout(x: Int) -> Text = show(x) ++ "!" }
+  impl Show[List[a]] where Show[a] {
+    fn show(xs: List[a]) -> Text = match xs { Nil => ".", Cons(x, rest) => show(x) ++ show(rest) }
+  }
+  fn twice(x: a) -> Text where Show[a] = show(x) ++ show(x)
+  fn apply(x: a, f: fn(a) -> b) -> b = f(x)
+  `
+
+fn compile_file(file: Str) -> Compiled { compile(source.split(file).map(piece => piece.text)) }
+
+// What the program prints, or why it's rejected. The compiled text has to print the same.
+fn outcome(main_body: Str, declarations: Str = "") -> Text {
+  compiled = compile_file(
+    "{library}\n{declarations}\nfn main() -> Text = {main_body}"
+  ) catch problem {
+    return ([problem.message] + problem.details).join("; ")
+  }
+
+  printed = machine.run(compiled.program)
+  expect machine.run(compile_file(compiled.text).program) == printed
+  printed
+}
+
+test "a call gets the impl for its type, built from those for its parts" {
+  expect outcome("show(1) ++ show([[2, 3], []]) ++ twice([4])") == "123...4.4."
+}
+
+test "a record's parents come from the caller's record, or from their own impls" {
+  expect outcome("f(1)", "fn f(x: a) -> Text where Loud[a] = twice([x]) ++ shout(x)") == "1.1.1!"
+  loud_list = `impl Loud[List[b]] where Loud[b] { fn shout(x: List[b]) -> Text = "!" }`
+  expect outcome("f([7])", loud_list + " fn f(x: a) -> Text where Loud[a] = show(x)") == "7."
+}
+
+test "records are passed in the order of the where clause" {
+  expect outcome(
+    "f(1, [2])",
+    "fn f(x: a, y: b) -> Text where Show[b], Show[a] = show(x) ++ show(y)",
+  ) == "12."
+}
+
+test "methods and overloaded functions are values" {
+  expect outcome("apply(1, show) ++ apply([2], twice) ++ (let f = twice in f(3))") == "12.2.33"
+}
+
+test "an impl can be chosen by the result's type" {
+  defaults = `
+    interface Default[a] { fn default() -> a }
+    impl Default[Int] { fn default() -> Int = 5 }
+    impl Default[Text] { fn default() -> Text = "none" }
+    impl Default[fn(a) -> b] where Default[b] { fn default() -> fn(a) -> b = fn(_) => default() }
+    `
+  expect outcome("default() ++ show(default() + 1) ++ apply(True, default())", defaults)
+    == "none6none"
+}
+
+test "a recursion can build records for ever larger types" {
+  nest =
+    "fn nest(n: Int, x: a) -> Text where Show[a] = if n == 0 then show(x) else nest(n - 1, [x])"
+  expect outcome("nest(3, 0)", nest) == "0..."
+}
+
+test "overloaded calls are found in every kind of expression" {
+  helpers = `record Box { item: Text } fn size(x: a) -> Int where Show[a] = 1`
+  body = `
+    let a = [show(1)] in
+    match [size(1)] {
+      Cons(n, _) => if !(-size(2) > size(3)) then (Box { item: show(n) }.item: Text) else show(0),
+      Nil => show(9),
+    } ++ (fn() => show(4))()
+    `
+  expect outcome(body, helpers) == "14"
+}
+
+test "the program's own names never capture the compiler's" {
+  clashing = `
+    fn show_Int() -> Text = "mine"
+    fn f(show_a: a, argument_1: Text) -> Text where Show[a] = apply(show_a, twice) ++ argument_1
+    `
+  expect outcome(`let show_List = "x" in f([1], show_Int()) ++ show_List`, clashing) == "1.1.minex"
+  expect outcome(`let show = fn(x) => "local" in show(True)`) == "local"
+}
+
+test "a call is rejected with the missing requirement" {
+  expect outcome("twice([True])")
+    == "missing requirement Show[Bool]; twice needs Show[List[Bool]]; impl Show[List[a]] applies, but needs Show[Bool]"
+  expect outcome(`""`, "fn f(x: a) -> Text where Show[a] = shout(x)")
+    == "missing requirement Loud[a]; shout needs Loud[a]; add Loud[a] to this declaration's `where` clause"
+  expect outcome("show([])").starts_with("missing requirement Show[?]; ")
+  expect outcome("show(([]: List[Int]))") == "."
+}
+
+test "one function's assumptions aren't another's" {
+  expect outcome(`""`, "fn u(x: a) -> Text = show(x)").starts_with("missing requirement Show[a]; ")
+}
+
+test "an impl is rejected without its parents' impls" {
+  expect outcome(`""`, `impl Loud[Bool] { fn shout(x: Bool) -> Text = "" }`)
+    == "missing requirement Show[Bool]; the parent of impl Loud[Bool] needs Show[Bool]"
+  expect outcome(`""`, `impl Loud[List[a]] { fn shout(x: List[a]) -> Text = "" }`)
+    .starts_with("missing requirement Show[a]; ")
+}

@@ -1,0 +1,174 @@
+// Removes overloading. An interface becomes a record type, an impl a function that builds such a
+// record, and each assumption in a `where` clause a parameter that takes one.
+import ./checker { Use }
+import ./definitions { Definitions }
+import ./explanations
+import ./givens { Givens }
+import ./impl_table { Requirement }
+import ./names { Names }
+import ./problems { Place }
+import ./resolver { Derivation }
+import ./syntax {
+  Arm, Assumption, Binding, DataType, Expr, Form, Function, Impl, Interface, Parameter, Signature,
+  Typed,
+}
+
+pub type Translator {
+  definitions: read Definitions,
+  names: Names,
+
+  // These two are about the declaration that's being translated.
+  givens: Givens = Map(),
+  overloaded: Map<Place, Use> = Map(),
+}
+
+pub fn Translator.new(definitions: Definitions, take names: Names) -> Translator {
+  Translator { definitions, names }
+}
+
+pub fn Translator.interface_record(edit self, interface: Interface) -> DataType {
+  parents = interface.parents.map(parent => Typed {
+    name: @names.name_for(:parent_field(parent)),
+    term: :named(parent, [:variable(interface.variable)]),
+  })
+
+  methods = interface.methods.map(method => Typed { name: method.name, term: method.term() })
+  DataType {
+    place: interface.place,
+    name: interface.name,
+    variables: [interface.variable],
+    shape: :fields(parents + methods),
+  }
+}
+
+pub fn Translator.function(edit self, source: Function) -> Function {
+  signature = source.signature
+  parameters = @assume(signature.assumptions) + signature.parameters
+  Function {
+    signature: Signature { ..signature, parameters, assumptions: [] },
+    body: @body(source),
+  }
+}
+
+pub fn Translator.impl_builder(edit self, impl: Impl) -> Function {
+  Impl { place, header, methods } = impl
+  signature = Signature {
+    place,
+    name: @names.name_for(:builder(header)),
+    parameters: @assume(header.assumptions),
+    returns: :named(header.interface, [header.head]),
+  }
+
+  var fields = List<Binding>()
+  for parent in @definitions.parents[header.interface] {
+    requirement = Requirement { interface: parent, subject: copy header.head }
+    value = @record_for(place, "the parent of {header.text()}", requirement)
+    fields.push(Binding { name: @names.name_for(:parent_field(parent)), value })
+  }
+
+  for method in methods {
+    parameters =
+      method.signature.parameters.map(each => Parameter { name: each.name, annotation: each.term })
+    value = Expr(method.signature.place, :lambda(parameters, @body(method)))
+    fields.push(Binding { name: method.signature.name, value })
+  }
+
+  Function { signature, body: Expr(place, :record(header.interface, fields)) }
+}
+
+// Starts on a declaration, and returns the parameters that take its records.
+fn Translator.assume(edit self, assumptions: [Assumption]) -> List<Typed> {
+  @givens = givens.gather(assumptions, @definitions.parents)
+  assumptions.map(assumption => Typed {
+    name: @names.name_for(:parameter(assumption)),
+    term: :named(assumption.interface, [:variable(assumption.variable)]),
+  })
+}
+
+fn Translator.body(edit self, source: Function) -> Expr {
+  @overloaded = Map.of(checker.check_function(@definitions, source), use => (use.place, use))
+  @rewrite(source.body)
+}
+
+fn Translator.rewrite(edit self, expr: Expr) -> Expr {
+  form: Form = match expr.form {
+    :number(_) | :string(_) => return expr
+    :name(_) => return @rewrite_name(expr)
+    :call(callee, arguments) => @rewrite_call(callee, arguments)
+    :list(items) => :list(items.map(item => @rewrite(item)))
+    :record(name, fields) => :record(name, @rewrite_bindings(fields))
+    :field(record, name) => :field(@rewrite(record), name)
+    :lambda(parameters, body) => :lambda(parameters, @rewrite(body))
+    :let_in(bindings, body) => :let_in(@rewrite_bindings(bindings), @rewrite(body))
+    :if_else(condition, if_true, if_false) =>
+      :if_else(@rewrite(condition), @rewrite(if_true), @rewrite(if_false))
+    :matching(subject, arms) =>
+      :matching(@rewrite(subject), arms.map(arm => Arm { ..arm, body: @rewrite(arm.body) }))
+    :annotated(inner, term) => :annotated(@rewrite(inner), term)
+    :negated(inner) => :negated(@rewrite(inner))
+    :inverted(inner) => :inverted(@rewrite(inner))
+    :binary(operator, left, right) => :binary(operator, @rewrite(left), @rewrite(right))
+  }
+
+  Expr(expr.place, form)
+}
+
+fn Translator.rewrite_bindings(edit self, bindings: [Binding]) -> List<Binding> {
+  bindings.map(binding => Binding { name: binding.name, value: @rewrite(binding.value) })
+}
+
+// A method is a field of its record. A function has to be given its records, so it's wrapped.
+fn Translator.rewrite_name(edit self, name: Expr) -> Expr {
+  place = name.place
+  use = @overloaded.get(place) else return name
+  global = @definitions.globals[use.name]
+  records = @records_for(use)
+  if global.role == :method { return Expr(place, :field(records[0], use.name)) }
+
+  :named(_, parameters_and_result) = global.term else panic("only a function has assumptions")
+  passed = List.filled_by(parameters_and_result.size - 1, at => @names.name_for(:argument(at)))
+  call = Expr(place, :call(name, records + passed.map(each => Expr(place, :name(each)))))
+  Expr(place, :lambda(passed.map(each => Parameter { name: each, annotation: none }), call))
+}
+
+// A function that's called at once needs no wrapper, since its records go before its arguments.
+fn Translator.rewrite_call(edit self, callee: Expr, arguments: [Expr]) -> Form {
+  if callee.form is :name(name)
+      and @overloaded.get(callee.place) is some(use)
+      and @definitions.globals[name].role == :function {
+    records = @records_for(use)
+    return :call(callee, records + arguments.map(argument => @rewrite(argument)))
+  }
+
+  :call(@rewrite(callee), arguments.map(argument => @rewrite(argument)))
+}
+
+fn Translator.records_for(edit self, use: Use) -> List<Expr> {
+  use.requirements.map(requirement => @record_for(use.place, use.name, requirement))
+}
+
+// `user` is what needs the record, for messages.
+fn Translator.record_for(edit self, place: Place, user: Str, requirement: Requirement) -> Expr {
+  match resolver.resolve(@definitions.impls, @givens, requirement) {
+    :derived(derivation) => @spell_out(place, derivation)
+    :missing(gap) => fail explanations.rejection(place, user, gap)
+  }
+}
+
+fn Translator.spell_out(edit self, place: Place, derivation: Derivation) -> Expr {
+  match derivation.source {
+    :built(header, parts) => {
+      builder = Expr(place, :name(@names.name_for(:builder(header))))
+      Expr(place, :call(builder, parts.map(part => @spell_out(place, part))))
+    }
+    :given(assumption) => {
+      route = givens.route(@givens, assumption)
+      var record = Expr(place, :name(@names.name_for(:parameter(route[0]))))
+      for parent in route[1..] {
+        record = Expr(place, :field(record, @names.name_for(:parent_field(parent.interface))))
+      }
+
+      record
+    }
+  }
+}

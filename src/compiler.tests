@@ -102,7 +102,7 @@ test "one function's assumptions aren't another's" {
 
 test "an impl is rejected without its parents' impls" {
   expect outcome(`""`, `impl Loud[Bool] { fn shout(x: Bool) -> Text = "" }`)
-    == "missing requirement Show[Bool]; the parent of impl Loud[Bool] needs Show[Bool]"
+    == "missing requirement Show[Bool]; impl Loud[Bool] needs Show[Bool]"
   expect outcome(`""`, `impl Loud[List[a]] { fn shout(x: List[a]) -> Text = "" }`)
     .starts_with("missing requirement Show[a]; ")
 }

@@ -1,8 +1,39 @@
 // Puts the resolver's answers into words.
+import ./givens { Givens }
 import ./problems { Place, Problem }
-import ./resolver { Gap }
+import ./resolver { Derivation, Gap }
 
-// `user` is what needs the record, such as the function that's called.
+// `user` is what needs the record, such as the function that's called, and `record` is its code.
+pub fn derivation(user: Str, record: Str, derived: Derivation, at_hand: Givens) -> Text {
+  var text = "{user} needs {derived.requirement.text()}, and gets {record}"
+  add_steps(edit text, derived, at_hand, 1)
+  text
+}
+
+// Each step is followed by those that it relies on, which are indented further.
+fn add_steps(edit text: Text, derived: Derivation, at_hand: Givens, depth: Int) {
+  match derived.source {
+    :built(header, parts) => {
+      add_step(edit text, depth, "{derived.requirement.text()} is built by {header.text()}")
+      for part in parts { add_steps(edit text, part, at_hand, depth + 1) }
+    }
+    :given(assumption) => {
+      route = givens.route(at_hand, assumption).reversed()
+      for at, step in route {
+        origin = if route.get(at + 1) is some(child) {
+          "a parent of {child.text()}"
+        } else {
+          "assumed, so the caller passes it"
+        }
+
+        add_step(edit text, depth + at, "{step.text()} is {origin}")
+      }
+    }
+  }
+}
+
+fn add_step(edit text: Text, depth: Int, step: Str) { text.add("\n{"  ".repeat(depth)}{step}") }
+
 pub fn rejection(place: Place, user: Str, gap: Gap) -> Problem {
   var details: List<Text> = ["{user} needs {gap.requirement.text()}"]
   var last: read Gap = gap

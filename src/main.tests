@@ -50,3 +50,42 @@ test "a reader that goes away ends the tool with 141" with scenarios {
     expect process.wait_for_exit(1m) == 141
   })
 }
+
+const in_order: [u8] = embed "../examples/in_order.dp"
+const in_order_compiled: [u8] = embed "../examples/in_order.compiled.dp"
+const shapes: [u8] = embed "../examples/shapes.dp"
+
+test "the compiled program explains how each record was derived" with scenarios {
+  with_tool(() => {
+    expect run_command("compile -", input: in_order)
+      == CommandResult { stdout: in_order_compiled.utf8_lossy() }
+    expect run_command("run -", input: in_order_compiled) == CommandResult { stdout: "in order\n" }
+  })
+}
+
+test "the larger example prints the same before and after it's compiled" with scenarios {
+  stdout = `
+    [some square 2, none, some 3 by 4]
+    [(1, "cy"), (2, "al"), (2, "bo")]
+    [[1, 2, 3], []]
+
+    `
+  with_tool(() => {
+    expect run_command("run -", input: shapes) == CommandResult { stdout }
+    expect run_command("run -", input: run_command("compile -", input: shapes).stdout)
+      == CommandResult { stdout }
+  })
+}
+
+test "a missing requirement is reported at the call" with scenarios {
+  stderr = `
+    -:30:23: error: missing requirement Eq[Bool]
+      equal needs Eq[List[Bool]]
+      impl Eq[List[a]] applies, but needs Eq[Bool]
+
+    `
+  with_tool(() => {
+    input = concat([in_order, "fn broken() -> Bool = equal([True], [])"])
+    expect run_command("compile -", input) == CommandResult { exit_code: 1, stderr }
+  })
+}

@@ -28,7 +28,9 @@ pub fn function(declared: Function) -> Text {
 
   signature = declared.signature
   parameters = signature.parameters.map(typed).join(", ")
-  "fn {signature.name}({parameters}) -> {signature.returns.text()} ={body(declared.body)}"
+  comments =
+    declared.comments.flat_map(comment => comment.lines().map(line => "# {line}\n")).join("")
+  "{comments}fn {signature.name}({parameters}) -> {signature.returns.text()} ={body(declared.body)}"
 }
 
 pub fn expression(expr: Expr) -> Text {

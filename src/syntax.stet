@@ -62,7 +62,9 @@ pub data Signature {
 // A parameter, or a record's field.
 pub data Typed { name: Text, term: Type }
 
-pub data Function { signature: Signature, body: Expr }
+// The comments are the compiler's explanations, each of one line or more. The source's aren't kept.
+pub data Function { signature: Signature, body: Expr, comments: List<Text> = [] }
+
 pub data Constructor { name: Text, fields: List<Type> }
 pub type Shape = cases(List<Constructor>) | fields(List<Typed>)
 pub data DataType { place: Place, name: Text, variables: List<Text>, shape: Shape }

@@ -6,6 +6,7 @@ import ./explanations
 import ./givens { Givens }
 import ./impl_table { Requirement }
 import ./names { Names }
+import ./printer
 import ./problems { Place }
 import ./resolver { Derivation }
 import ./syntax {
@@ -17,9 +18,10 @@ pub type Translator {
   definitions: read Definitions,
   names: Names,
 
-  // These two are about the declaration that's being translated.
+  // These are about the declaration that's being translated.
   givens: Givens = Map(),
   overloaded: Map<Place, Use> = Map(),
+  comments: Set<Text> = Set(),  // A record that's derived again is only explained once.
 }
 
 pub fn Translator.new(definitions: Definitions, take names: Names) -> Translator {
@@ -44,9 +46,11 @@ pub fn Translator.interface_record(edit self, interface: Interface) -> DataType 
 pub fn Translator.function(edit self, source: Function) -> Function {
   signature = source.signature
   parameters = @assume(signature.assumptions) + signature.parameters
+  body = @body(source)
   Function {
     signature: Signature { ..signature, parameters, assumptions: [] },
-    body: @body(source),
+    body,
+    comments: @comments.keys(),
   }
 }
 
@@ -59,10 +63,11 @@ pub fn Translator.impl_builder(edit self, impl: Impl) -> Function {
     returns: :named(header.interface, [header.head]),
   }
 
+  @comments.add("This builds the record of {header.text()}.")
   var fields = List<Binding>()
   for parent in @definitions.parents[header.interface] {
     requirement = Requirement { interface: parent, subject: copy header.head }
-    value = @record_for(place, "the parent of {header.text()}", requirement)
+    value = @record_for(place, header.text(), requirement)
     fields.push(Binding { name: @names.name_for(:parent_field(parent)), value })
   }
 
@@ -73,12 +78,17 @@ pub fn Translator.impl_builder(edit self, impl: Impl) -> Function {
     fields.push(Binding { name: method.signature.name, value })
   }
 
-  Function { signature, body: Expr(place, :record(header.interface, fields)) }
+  Function {
+    signature,
+    body: Expr(place, :record(header.interface, fields)),
+    comments: @comments.keys(),
+  }
 }
 
 // Starts on a declaration, and returns the parameters that take its records.
 fn Translator.assume(edit self, assumptions: [Assumption]) -> List<Typed> {
   @givens = givens.gather(assumptions, @definitions.parents)
+  @comments = Set()
   assumptions.map(assumption => Typed {
     name: @names.name_for(:parameter(assumption)),
     term: :named(assumption.interface, [:variable(assumption.variable)]),
@@ -150,7 +160,11 @@ fn Translator.records_for(edit self, use: Use) -> List<Expr> {
 // `user` is what needs the record, for messages.
 fn Translator.record_for(edit self, place: Place, user: Str, requirement: Requirement) -> Expr {
   match resolver.resolve(@definitions.impls, @givens, requirement) {
-    :derived(derivation) => @spell_out(place, derivation)
+    :derived(derivation) => {
+      record = @spell_out(place, derivation)
+      @comments.add(explanations.derivation(user, printer.expression(record), derivation, @givens))
+      record
+    }
     :missing(gap) => fail explanations.rejection(place, user, gap)
   }
 }

@@ -3,7 +3,7 @@ import ./lexer
 import ./syntax { Arm, Binding, DataType, Expr, Function, Parameter, Typed }
 import ./types
 
-// A body, an `if` or a record that's longer than this is spread over several lines.
+// A body, an `if`, a list or a record that's longer than this is spread over several lines.
 const short_size = 60
 
 // How tightly a form holds together, on the scale of the operators' precedences. An open one, such
@@ -38,7 +38,7 @@ pub fn expression(expr: Expr) -> Text {
     :number(value) => "{value}"
     :string(value) => lexer.quote(value)
     :name(name) => name
-    :list(items) => "[{expressions(items)}]"
+    :list(items) => list(items.map(item => expression(item)))
     :record(name, fields) => "{name} {record_fields(fields)}"
     :field(record, name) => "{operand(record, closed_form)}.{name}"
     :call(callee, arguments) => "{operand(callee, closed_form)}({expressions(arguments)})"
@@ -57,6 +57,11 @@ pub fn expression(expr: Expr) -> Text {
 }
 
 fn expressions(items: [Expr]) -> Text { items.map(item => expression(item)).join(", ") }
+
+fn list(items: [Text]) -> Text {
+  line = items.join(", ")
+  if is_short(line) { "[{line}]" } else { "[\n{indented(items.join(",\n"))},\n]" }
+}
 
 // Adds parentheses if the expression holds together less tightly than `needed`.
 fn operand(expr: Expr, needed: Int) -> Text {

@@ -16,3 +16,9 @@ test "tidy declarations print as they were written" {
     """
   expect function(parser.parse([text]).functions[0]) == text
 }
+
+test "a long list has a line for each item" {
+  item = "x".repeat(30)
+  text = "fn f() -> a =\n  [\n    {item},\n    {item},\n  ]"
+  expect function(parser.parse([text]).functions[0]) == text
+}

@@ -14,6 +14,13 @@ pub data Compiled { program: Program, text: Text }
 // Sorting comes before anything else, so no later step can tell what the order was.
 pub fn compile(declarations: [Text]) -> Compiled { compile_in_order(declarations.sorted()) }
 
+// If a program compiles, so does any reordering of it, and to exactly the same thing.
+pub proof fn order_is_ignored(declarations: [Text], reordered: [Text]) {
+  require is_permutation(declarations, reordered)
+
+  claim if compile(declarations) returns compiled { identical(compile(reordered), compiled) }
+}
+
 fn compile_in_order(declarations: [Text]) -> Compiled {
   source = parser.parse(declarations)
   definitions = Definitions(source)

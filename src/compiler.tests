@@ -1,3 +1,4 @@
+import random
 import ./machine
 import ./source
 
@@ -105,4 +106,17 @@ test "an impl is rejected without its parents' impls" {
     == "missing requirement Show[Bool]; impl Loud[Bool] needs Show[Bool]"
   expect outcome(`""`, `impl Loud[List[a]] { fn shout(x: List[a]) -> Text = "" }`)
     .starts_with("missing requirement Show[a]; ")
+}
+
+test "shuffling a file changes neither what it compiles to nor why it's rejected" (seed: u64) {
+  ending = each(`show([1])`, `show(True) ++ shout("")`, `"" fn f() -> A = 1 fn g() -> B = 1`)
+  var declarations = source.split("{library} fn main() -> Text = {ending}").map(piece => piece.text)
+  before = listing(declarations.join("\n"))
+  var rng = random.new(seed)
+  rng.shuffle(edit declarations)
+  expect listing(declarations.join(" # moved\n\n")) == before
+}
+
+fn listing(file: Str) -> Text {
+  compile_file(file).text catch problem { "{problem}" }
 }

@@ -1,4 +1,5 @@
 // The whole compilation, from the declarations' texts to a program without overloading.
+import ./checker
 import ./definitions { Definitions }
 import ./names { Names }
 import ./parser
@@ -34,7 +35,29 @@ fn compile_in_order(declarations: [Text]) -> Compiled {
 
   check_main(source)
   texts = program.data_types.map(printer.data_type) + program.functions.map(printer.function)
+  check_output(program, texts)
   Compiled { program, text: texts.join("\n\n") + "\n" }
+}
+
+// Reads the printed declarations back as a program of their own. If a record of the wrong type had
+// been passed anywhere, or an overloaded call left in, they wouldn't be well typed.
+fn check_output(program: Program, texts: [Text]) {
+  check_types(parser.parse(texts)) catch problem {
+    if not problem.is_too_deep { panic("the compiled program is well typed") }
+
+    // Passing records adds to the nesting, so this can happen to a source that's near the limit.
+    places = program.data_types.map(declared => declared.place)
+      + program.functions.map(function => function.signature.place)
+    printed = problem.place else panic("deep nesting has a place")
+    fail places[printed.declaration].too_deep()
+  }
+}
+
+fn check_types(program: Program) {
+  require program.interfaces.is_empty() and program.impls.is_empty()
+
+  definitions = Definitions(program)
+  for function in program.functions { _ = checker.check_function(definitions, function) }
 }
 
 fn check_main(program: Program) {

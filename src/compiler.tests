@@ -120,3 +120,19 @@ test "shuffling a file changes neither what it compiles to nor why it's rejected
 fn listing(file: Str) -> Text {
   compile_file(file).text catch problem { "{problem}" }
 }
+
+test "the check of the output notices a record of the wrong type" {
+  compiled = compile_file("{library} fn main() -> Text = show([1])").text
+  wrong = compiled.replace("show_List(show_Int()).show", "show_Int().show")
+  expect check_types(parser.parse(source.split(wrong).map(piece => piece.text))) fails Problem {
+    message: "expected Int, but found List[?]",
+    ..,
+  }
+}
+
+test "a program is refused if it's only too deep once its records are passed" {
+  nested = "[".repeat(30) + "1" + "]".repeat(30)
+  body = "show({nested})" + ` ++ ""`.repeat(967)
+  expect outcome(body) == "an expression or a type here nests more than 1000 levels deep"
+  expect outcome(body.replace("show", "ignore"), `fn ignore(_: a) -> Text = "fits"`) == "fits"
+}

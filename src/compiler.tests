@@ -1,4 +1,5 @@
 import random
+import ./lexer
 import ./machine
 import ./source
 
@@ -135,4 +136,17 @@ test "a program is refused if it's only too deep once its records are passed" {
   body = "show({nested})" + ` ++ ""`.repeat(967)
   expect outcome(body) == "an expression or a type here nests more than 1000 levels deep"
   expect outcome(body.replace("show", "ignore"), `fn ignore(_: a) -> Text = "fits"`) == "fits"
+}
+
+const shapes: [u8] = embed "../examples/shapes.dp"
+
+// A compilation that got past the checks with a mistake in it would panic in `check_output`.
+test "a damaged program is compiled or rejected at a real place" (victim: u16, replacement: u16?) {
+  var words = lexer.tokenize(shapes.utf8_lossy()).map(token => token.spelling)
+  at = Int(victim) % words.size
+  words[at] = if replacement is some(other) { words[Int(other) % words.size] } else { "" }
+  file = words.join(" ")
+  _ = compile_file(file) catch problem {
+    if problem.place is some(place) { expect source.locate(file, place).column <= file.size + 1 }
+  }
 }

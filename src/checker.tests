@@ -78,6 +78,7 @@ test "a chain of operators or a type that's too deep is refused" {
   too_deep = "an expression or a type here nests more than 1000 levels deep"
   expect verdict("1" + " + 1".repeat(999)) == "accepted"
   expect verdict("1" + " + 1".repeat(1000)) == too_deep
+  expect verdict("let x = [x] in ".repeat(990) + "0") == "accepted"
   expect verdict("let x = [x] in ".repeat(1001) + "0") == too_deep
 }
 

@@ -7,7 +7,7 @@ import ./givens { Givens }
 import ./impl_table { Requirement }
 import ./names { Names }
 import ./printer
-import ./problems { Place }
+import ./problems { Place, nesting_limit }
 import ./resolver { Derivation }
 import ./syntax {
   Arm, Assumption, Binding, DataType, Expr, Form, Function, Impl, Interface, Parameter, Signature,
@@ -177,6 +177,7 @@ fn Translator.spell_out(edit self, place: Place, derivation: Derivation) -> Expr
     }
     :given(assumption) => {
       route = givens.route(@givens, assumption)
+      if route.size > nesting_limit { fail place.too_deep() }
       var record = Expr(place, :name(@names.name_for(:parameter(route[0]))))
       for parent in route[1..] {
         record = Expr(place, :field(record, @names.name_for(:parent_field(parent.interface))))

@@ -72,12 +72,9 @@ pub fn Unifier.unify(edit self, first: Type, second: Type) -> Bool {
 fn Unifier.occurs(self, number: Int, term: Type) -> Bool {
   max_depth nesting_limit
 
-  match term {
+  match @outermost(term) {
     :named(_, arguments) => arguments.any(argument => @occurs(number, argument))
     :variable(_) => false
-    :unknown(_) => match @outermost(term) {
-      :unknown(other) => other == number
-      solution => @occurs(number, solution)
-    }
+    :unknown(other) => other == number
   }
 }

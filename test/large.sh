@@ -1,0 +1,69 @@
+#!/bin/sh
+# Runs large and deeply nested programs through the built program, $PROGRAM.
+set -eu
+
+# Prints a template once for each number from 1 to $1. In it, @ is the number and ~ the one before.
+numbered() {
+  replacement=$(echo "$2" | sed 's/@/\\1/g; s/~/\\2/g')
+  seq "$1" | awk '{ print $1, $1 - 1 }' | sed "s/\(.*\) \(.*\)/$replacement/"
+}
+
+expect_output() {
+  output=$("$PROGRAM" run "$1")
+  [ "$output" = "$2" ] || { echo "$1: expected $2, but got $output"; exit 1; }
+}
+
+expect_failure() {
+  code=0
+  "$PROGRAM" run "$1" 2> err || code=$?
+  if [ "$code" != "$2" ] || ! grep -qF -- "$3" err; then
+    echo "$1: expected exit code $2 and '$3', but got $code: $(cat err)"
+    exit 1
+  fi
+}
+
+cat > library <<'END'
+interface Weigh[a] { fn weigh(x: a) -> Int }
+impl Weigh[Int] { fn weigh(x: Int) -> Int = x }
+impl Weigh[List[a]] where Weigh[a] { fn weigh(xs: List[a]) -> Int = total(xs) }
+fn total(xs: List[a]) -> Int where Weigh[a] = match xs { Nil => 0, Cons(x, r) => weigh(x) + total(r) }
+fn main() -> Text = int_to_text(answer())
+END
+
+# 30,000 declarations, one on each line, compile to the same thing when they're reversed.
+{
+  numbered 10000 'type T@ = C@'
+  numbered 10000 'impl Weigh[T@] { fn weigh(x: T@) -> Int = @ }'
+  numbered 10000 'fn f@() -> Int = weigh([[C@]]) + f~()'
+  echo 'fn f0() -> Int = 0'
+  echo 'fn answer() -> Int = f10000()'
+} > lines
+cat library lines > many.dp
+sort -r lines | cat - library > reversed.dp
+"$PROGRAM" compile many.dp > compiled.dp
+"$PROGRAM" compile reversed.dp | cmp - compiled.dp
+expect_output compiled.dp 50005000
+
+{ cat library; echo 'fn answer() -> Int = weigh(['; numbered 200000 '@,'; echo '])'; } > long.dp
+expect_output long.dp 20000100000
+
+nested() {
+  cat library
+  echo 'fn answer() -> Int = weigh('; numbered "$1" '['; echo 7; numbered "$1" ']'; echo ')'
+}
+
+nested 990 > deep.dp
+expect_output deep.dp 7
+nested 100000 > too_deep.dp
+expect_failure too_deep.dp 1 'more than 1000 levels deep'
+
+{
+  cat library
+  echo 'interface I0[a] extends Weigh[a] {}'
+  numbered 20000 'interface I@[a] extends I~[a] {}'
+  echo 'fn far(x: a) -> Int where I20000[a] = weigh(x)'
+} > ancestors.dp
+expect_failure ancestors.dp 1 'more than 1000 levels deep'
+
+{ cat library; echo 'fn answer() -> Int = 1 + answer()'; } > endless.dp
+expect_failure endless.dp 4 'the recursion is too deep'

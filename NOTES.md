@@ -16,3 +16,27 @@
 4. Reordering my declarations changes neither the compiled program nor what it prints.
 5. The compiled program has no overloading left, is well typed, and computes what my source means.
 6. The search for an implementation always ends.
+
+## Other rules
+- Only the first error is reported. Declarations are checked in the order of their texts, and not of
+  the file.
+- The output has data types, then interfaces' records, then impls' builders, then functions. The
+  source's comments and layout are dropped.
+- A name that the compiler adds gets a suffix, such as `_2`, if the source has that word anywhere.
+- Where a `where` clause leads to a record by several routes, the shortest is used, and of those the
+  one that's written first.
+- A record that one declaration needs several times for the same function is explained once.
+- No type is chosen by default. A call such as `show([])` is rejected, with `?` for the unknown type,
+  even if there's only one impl that it could mean.
+- A `let` has one type, and isn't generic. A record's type has to be known, from what's to the left,
+  before one of its fields is read.
+- Types and interfaces share one set of names, and functions and methods another. A local may hide
+  a function or a method. A match can't have an arm that nothing reaches.
+- Evaluation is strict and from left to right. `/` rounds toward zero. Overflow, division by zero
+  and more than 5,000,000 unfinished expressions end a run with an error. Tail calls don't count.
+- A text's escapes are `\n`, `\t`, `\"` and `\\`, and it can't hold other control characters.
+- An expression or a type may nest 1,000 levels deep, in the source and in the output, so that the
+  compiler's stack can't overflow. Each operator in a chain is a level, and so is each parent on a
+  route. A list's items and a run of `let`s aren't.
+- Types and records aren't shared. A type that doubles in each of n `let`s costs 2^n to compile, and
+  a stack of n diamonds of parents costs 2^n to build at run time.

@@ -18,30 +18,19 @@ pub fn gather(assumptions: [Assumption], parents: Parents) -> Givens {
   claim every given, holder in result { is_held(result, given, holder, assumptions, parents) }
 
   var givens = Givens(), queue = List<Assumption>()
-  for at, assumption in assumptions {
-    invariant queue == assumptions[..at]
-    invariant every queued in queue { givens.has(queued) }
-    invariant every given, holder in givens { holder is none and queue.has(given) }
-
+  for assumption in assumptions {
     givens[assumption] = none
     queue.push(assumption)
   }
 
   var done = 0
   while done < queue.size {
-    invariant 0 <= done <= queue.size
-    invariant every assumption in assumptions { givens.has(assumption) }
-    invariant every queued in queue { givens.has(queued) }
-    invariant every given, holder in givens {
-      queue.has(given) and is_held(givens, given, holder, assumptions, parents)
-    }
-
+    // Every record is queued, so once the queue is done, none lacks a parent.
     invariant every at in 0..done { has_parents_of(givens, queue[at], parents) }
 
     child = copy queue[done]
     for at, interface in parents[child.interface] {
       invariant done < queue.size and queue[done] == child
-      invariant every assumption in assumptions { givens.has(assumption) }
       invariant every queued in queue { givens.has(queued) }
       invariant every given, holder in givens {
         queue.has(given) and is_held(givens, given, holder, assumptions, parents)

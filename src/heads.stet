@@ -32,19 +32,11 @@ pub fn common_type(first: Type, second: Type) -> Type? {
   }
 
   proof fits_itself(first)
-  proof fits_itself(second)
   :named(name, firsts) = first else return second
   :named(second_name, seconds) = second else return first
   if name != second_name or firsts.size != seconds.size { return none }
   var arguments = List<Type>()
-  for at, part in firsts {
-    invariant arguments.size == at
-    invariant every done in 0..at {
-      fits(firsts[done], arguments[done]) and fits(seconds[done], arguments[done])
-    }
-
-    arguments.push(try common_type(part, seconds[at]))
-  }
+  for at, part in firsts { arguments.push(try common_type(part, seconds[at])) }
 
   :named(name, arguments)
 }

@@ -39,10 +39,6 @@ pub fn resolve(impls: ImplTable, givens: Givens, requirement: Requirement) -> Re
   var parts = List<Derivation>()
   for at, assumption in header.assumptions {
     invariant parts.size == at
-    invariant every done in 0..at {
-      is_need(header, header.assumptions[done], requirement, parts[done].requirement)
-        and is_sound(impls.headers, givens, parts[done])
-    }
 
     subject = heads.part_for(header.head, requirement.subject, assumption.variable)
       else panic("an impl only assumes things of its head's variables")

@@ -15,11 +15,12 @@ pub data Compiled { program: Program, text: Text }
 // Sorting comes before anything else, so no later step can tell what the order was.
 pub fn compile(declarations: [Text]) -> Compiled { compile_in_order(declarations.sorted()) }
 
-// If a program compiles, so does any reordering of it, and to exactly the same thing.
+// Any reordering of a program compiles to the same thing, or is rejected with the same problem.
 pub proof fn order_is_ignored(declarations: [Text], reordered: [Text]) {
   require is_permutation(declarations, reordered)
 
   claim if compile(declarations) returns compiled { identical(compile(reordered), compiled) }
+  claim if compile(declarations) fails problem { compile(reordered) fails problem }
 }
 
 fn compile_in_order(declarations: [Text]) -> Compiled {

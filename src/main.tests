@@ -89,3 +89,15 @@ test "a missing requirement is reported at the call" with scenarios {
     expect run_command("compile -", input) == CommandResult { exit_code: 1, stderr }
   })
 }
+
+test "an error is reported at the same word, wherever its declaration is moved" with scenarios {
+  (first, second) = (each(0..3), each(0..4))
+  var lines: List<Text> = ["type A = B", "fn z() -> A = 1"]
+  lines.insert(first, "fn a() -> A = B")
+  lines.insert(second, "  fn main() -> Text = B")
+  stderr = "-:{second + 1}:23: error: expected Text, but found A\n"
+  with_tool(() => {
+    expect run_command("compile -", input: lines.join("\n"))
+      == CommandResult { exit_code: 1, stderr }
+  })
+}

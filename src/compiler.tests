@@ -51,6 +51,64 @@ test "methods and overloaded functions are values" {
   expect outcome("apply(1, show) ++ apply([2], twice) ++ (let f = twice in f(3))") == "12.2.33"
 }
 
+test "an overloaded function that's used as a value takes its arguments in order" {
+  both = "fn both(x: a, y: a) -> Text where Show[a] = show(x) ++ show(y)"
+  expect outcome("let f = both in f(1, 2)", both) == "12"
+}
+
+// Each @ is an Int that's evaluated, in the order that they're written. No ~ is evaluated.
+const evaluation_orders: List<Text> = [
+  "[@, @, @]",
+  `Three { second: @, first: @, third: @ }.third`,
+  "Cons(@, Cons(@, Nil))",
+  "@ - -@ * (@: Int)",
+  "let x = @ in let unused = fn() => ~ in let y = @ in @",
+  "if @ == @ then @ else ~",
+  "if !(@ == @) then ~ else @",
+  "(@ < 0 || @ > 0 || ~ > 0) && @ < 0 && ~ < 0",
+  `match [@] { Nil => ~, Cons(_, _) => @ }`,
+  "(let x = @ in fn(y, z) => y)(@, @)",
+  "both(@, @)",
+  "(let x = @ in both)(@, @)",
+  "add(@, @)",
+]
+
+// Returns the number that was being divided by zero when the file's run stopped, if it did.
+fn dividend(file: Str) -> Text? {
+  _ = machine.run(compile_file(file).program) catch problem {
+    position = source.locate(file, try problem.place)
+    return file.lines()[position.line - 1][..position.column - 2].last_bytes(1)
+  }
+
+  none
+}
+
+// Only a failure shows the order. So the first few operands succeed, and the next has to be the
+// one that stops the run.
+test "a compiled program evaluates the operands that its source does, from left to right" {
+  template = evaluation_orders[each(0..evaluation_orders.size)]
+  operand_count = template.count("@")
+  passing = each(0..=operand_count)
+  var body = ""
+  for at, text in template.replace("~", "(9 / 0)").split('@').list() {
+    body.add(text)
+    if at < operand_count {
+      body.add(if at < passing { "1" } else { "({at} / 0)" })
+    }
+  }
+
+  file = library
+    + `
+      record Three { first: Int, second: Int, third: Int }
+      interface Add[a] { fn add(x: a, y: a) -> a }
+      impl Add[Int] { fn add(x: Int, y: Int) -> Int = x + y }
+      fn both(x: a, y: a) -> Text where Show[a] = show(x) ++ show(y)
+      `
+    + " fn main() -> Text = let _ = {body} in \"\""
+  expected: Text? = if passing < operand_count { "{passing}" } else { none }
+  expect dividend(file) == expected and dividend(compile_file(file).text) == expected
+}
+
 test "an impl can be chosen by the result's type" {
   defaults = `
     interface Default[a] { fn default() -> a }

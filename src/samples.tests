@@ -18,6 +18,35 @@ pub fn function_sort(parameters: [Sort], returns: Sort) -> Sort {
 pub fn Sort.parameters(self) -> [Sort] { @parts[..@parts.size - 1] }
 pub fn Sort.returns(self) -> Sort { @parts[@parts.size - 1] }
 
+pub fn Sort.is_variable(self) -> Bool { @name != "fn" and @name[0] is 'a'..='z' }
+
+pub fn Sort.variables(self) -> List<Text> {
+  if @is_variable() { [@name] } else { @parts.flat_map(part => part.variables()) }
+}
+
+pub fn Sort.filled(self, choices: Map<Text, Sort>) -> Sort {
+  if @is_variable() { return choices[@name] }
+  Sort { name: @name, parts: @parts.map(part => part.filled(choices)) }
+}
+
+// What this type's variables have to be for it to become `wanted`, if anything would do.
+pub fn Sort.choices_for(self, wanted: Sort) -> Map<Text, Sort>? {
+  var choices = Map<Text, Sort>()
+  @guess(wanted, edit choices)
+  if @variables().all(name => choices.has(name)) and @filled(choices) == wanted {
+    choices
+  } else {
+    none
+  }
+}
+
+fn Sort.guess(self, wanted: Sort, edit choices: Map<Text, Sort>) {
+  if @is_variable() { choices[@name] = wanted }
+  for at, part in @parts {
+    if wanted.parts.get(at) is some(other) { part.guess(other, edit choices) }
+  }
+}
+
 pub fn Sort.text(self) -> Text {
   if @name == "fn" {
     return "fn({sorts_text(@parameters())}) -> {@returns().text()}"

@@ -1,35 +1,54 @@
-// Writes random, well typed programs. A function only uses earlier ones, so every run ends.
+// Writes random, well typed programs. A body only uses earlier functions and impls, so every run
+// ends.
 import random
 import ./samples {
-  Case, Definition, Local, Sample, Sort, Term, binary, bool_sort, call, function_sort, int_sort,
-  list_sort, pair_sort, text_sort,
+  Case, Choices, Definition, Instance, Interface, Local, Need, Sample, Sort, Term, binary,
+  bool_sort, call, function_sort, int_sort, list_sort, numbered, own, pair_sort, plain, text_sort,
 }
 
 // The functions whose results are tested. They have no parameters, and return a Text.
 pub const case_names = List.filled_by(12, at => "case_{at}")
 
-// These hide each other and the program's functions. A parameter is never hidden.
-const local_names: List<Text> = ["x", "y", "f0", "f1"]
+// These hide each other, a function and a method, and two are names that the compiler would like to
+// add. A parameter is never hidden.
+const local_names: List<Text> = ["x", "f0", "mix", "show_a", "argument_1"]
+
+const variable_a = Sort { name: "a" }
+const variable_b = Sort { name: "b" }
+
+// The types that get impls. No two overlap.
+const heads: List<Sort> = [
+  int_sort,
+  text_sort,
+  list_sort(variable_a),
+  pair_sort(variable_a, variable_b),
+  function_sort([int_sort], variable_b),
+]
 
 // What can be used by name.
-type Global { name: Text, sort: Sort }
-
-type Choices = Map<Text, Sort>
+type Global { name: Text, sort: Sort, needs: List<Need> = [] }
 
 type Author {
   rng: random.Rng,
   sample: Sample = Sample {},
-  globals: List<Global> = built_in_globals(),
+  globals: List<Global> = first_globals(),
 
   // These are about the body that's being written.
+  assumed: List<Need> = [],
   parameters: List<Local> = [],
   locals: List<Local> = [],  // The innermost is last.
   may_fail: Bool = false,
 }
 
-fn built_in_globals() -> List<Global> {
-  item = Sort { name: "a" }
-  [
+fn first_globals() -> List<Global> {
+  item = variable_a
+  methods = samples.interfaces.flat_map(interface => interface.methods.map(method => Global {
+    name: method.name,
+    sort: method.sort,
+    needs: [Need { interface: interface.name, sort: own }],
+  }))
+
+  methods + [
     Global { name: "Cons", sort: function_sort([item, list_sort(item)], list_sort(item)) },
     Global { name: "int_to_text", sort: function_sort([int_sort], text_sort) },
     Global { name: "text_equal", sort: function_sort([text_sort, text_sort], bool_sort) },
@@ -39,6 +58,10 @@ fn built_in_globals() -> List<Global> {
 
 pub fn write(seed: u64) -> Sample {
   var author = Author { rng: random.new(seed) }
+  for interface in samples.interfaces {
+    for head in heads { author.add_instance(interface, head) }
+  }
+
   for at in 0..6 { author.add_function("f{at}") }
   for at, name in case_names {
     author.may_fail = at % 3 == 0
@@ -50,20 +73,71 @@ pub fn write(seed: u64) -> Sample {
   author.sample
 }
 
+// It's left out if a few tries find no `where` clause that would do.
+fn Author.add_instance(edit self, interface: Interface, head: Sort) {
+  choices: Choices = Map.of_pairs([(own.name, head)])
+  for _ in 0..5 {
+    @assume(head.variables())
+    @parameters = []
+    if not interface.parents.all(parent => @has(Need { interface: parent, sort: head }))
+        or (interface.name == "Make" and not @can_make(head)) {
+      continue
+    }
+
+    methods = @rng.sample(interface.methods, interface.methods.size).map(method => {
+      sort = method.sort.filled(choices)
+      @definition(method.name, sort.parameters(), sort.returns(), 1)
+    })
+
+    provides = Need { interface: interface.name, sort: head }
+    return @sample.instances.push(Instance { provides, needs: @assumed, methods })
+  }
+}
+
+// Chooses a `where` clause.
+fn Author.assume(edit self, variables: [Text]) {
+  @assumed = variables.flat_map(name => {
+    chosen = @rng.sample(samples.interfaces, @one_of([0, 1, 1, 1, 1, 2]))
+    chosen.map(interface => Need { interface: interface.name, sort: Sort { name } })
+  })
+
+  @rng.shuffle(edit @assumed)
+}
+
+// Whether the body may use this interface's methods at this type.
+fn Author.has(self, need: Need) -> Bool {
+  if @assumed.any(given => given.sort == need.sort and includes(given.interface, need.interface)) {
+    return true
+  }
+
+  (instance, choices) = @sample.instance_for(need) else return false
+  @has_all(instance.needs, choices)
+}
+
+fn Author.has_all(self, needs: [Need], choices: Choices) -> Bool {
+  needs.all(need => @has(Need { interface: need.interface, sort: need.sort.filled(choices) }))
+}
+
+fn includes(interface: Str, ancestor: Str) -> Bool {
+  interface == ancestor or samples.parents_of(interface).any(parent => includes(parent, ancestor))
+}
+
 fn Author.add_function(edit self, name: Str) {
   // A parameter supplies a value of each type variable. Two of one type could be swapped unnoticed
   // by a check of types, so that's common.
-  variables = [Sort { name: "a" }, Sort { name: "b" }].first_items(@rng.below(3))
+  variables = [variable_a, variable_b].first_items(@one_of([0, 1, 1, 2, 2]))
+  @assume(variables.map(variable => variable.name))
   @parameters = numbered(variables)
   var sorts = variables + List.filled_by(@rng.below(2), _ => @sort(1))
   if @rng.choice(sorts) is some(repeated) { sorts.push(repeated) }
   @rng.shuffle(edit sorts)
   returns = if @rng.chance(0.6) { text_sort } else { @sort(1) }
-  @sample.functions.push(@definition(name, sorts, returns, 2))
-  @globals.push(Global { name, sort: function_sort(sorts, returns) })
+  @sample.functions.push(Definition { ..@definition(name, sorts, returns, 2), needs: @assumed })
+  @globals.push(Global { name, sort: function_sort(sorts, returns), needs: @assumed })
 }
 
 fn Author.add_case(edit self, name: Str) {
+  @assumed = []
   @parameters = []
   @locals = []
   sort = if @rng.chance(0.5) { text_sort } else { @sort(2) }
@@ -90,16 +164,16 @@ fn Author.definition(edit self, name: Str, sorts: [Sort], returns: Sort, depth: 
   Definition { name, parameters, returns, body }
 }
 
-fn numbered(sorts: [Sort]) -> List<Local> {
-  List.filled_by(sorts.size, at => Local { name: "p{at}", sort: sorts[at] })
-}
-
 // A Text that depends on the term's value.
 fn Author.shown(edit self, term: Term, sort: Sort) -> Term {
+  if @has(Need { interface: "Show", sort }) and (sort.is_variable() or @rng.chance(0.5)) {
+    return call(method_at("show", sort), [term])
+  }
+
   subject = Frozen.of(term)
   match sort.name {
     "Text" => term
-    "Int" => call(:global("int_to_text"), [term])
+    "Int" => call(plain("int_to_text"), [term])
     "Bool" => :if_else(subject, Frozen.of(Term.string("yes")), Frozen.of(Term.string("no")))
     "List" => :matching(subject, [
       Case { constructor: "Nil", names: [], body: :string("[]") },
@@ -115,6 +189,8 @@ fn Author.shown(edit self, term: Term, sort: Sort) -> Term {
     else => :string("?")
   }
 }
+
+fn method_at(name: Str, sort: Sort) -> Term { :global(name, Map.of_pairs([(own.name, sort)])) }
 
 // A type that the body can make a value of.
 fn Author.sort(edit self, depth: Int) -> Sort {
@@ -141,7 +217,7 @@ fn Author.can_construct(self, sort: Sort) -> Bool {
   match sort.name {
     "Pair" => sort.parts.all(part => @can_make(part))
     "fn" => @can_make(sort.returns())
-    else => not sort.is_variable()
+    else => not sort.is_variable() or @has(Need { interface: "Make", sort })
   }
 }
 
@@ -206,8 +282,8 @@ fn Author.direct(edit self, sort: Sort, is_known: Bool, depth: Int) -> Term {
     return :local(local.name)
   }
 
-  if @rng.chance(0.6) and @find_global(sort, is_call: false) is some((global, _)) {
-    return settled(:global(global.name), sort, is_known)
+  if @rng.chance(0.6) and @find_global(sort, is_call: false) is some((global, choices)) {
+    return settled(:global(global.name, choices), sort, is_known)
   }
 
   @constructed(sort, is_known, depth)
@@ -224,7 +300,7 @@ fn Author.constructed(edit self, sort: Sort, is_known: Bool, depth: Int) -> Term
     }
     "Text" if is_literal => :string(@one_of(["a", "b", "c", "", "\"#", "\\\n", "é"]))
     "Text" => @operation(sort, ["++"], depth)
-    "Bool" if is_literal => :global(@one_of(["True", "False"]))
+    "Bool" if is_literal => plain(@one_of(["True", "False"]))
     "Bool" => match @rng.below(4) {
       0 => :prefixed("!", Frozen.of(@term(sort, true, depth)))
       1 => @operation(int_sort, ["==", "!=", "<", "<=", ">", ">="], depth)
@@ -233,12 +309,12 @@ fn Author.constructed(edit self, sort: Sort, is_known: Bool, depth: Int) -> Term
     "List" if @can_make(sort.parts[0]) and @rng.chance(0.8) => :list(
       List.filled_by(@rng.between(1, 2), at => @term(sort.parts[0], is_known or at > 0, depth))
     )
-    "List" => settled(if @rng.chance(0.5) { :global("Nil") } else { :list([]) }, sort, is_known)
+    "List" => settled(if @rng.chance(0.5) { plain("Nil") } else { :list([]) }, sort, is_known)
     "Pair" => :pair(@rng.sample([0, 1], 2).map(at => {
       (Text(if at == 0 { "left" } else { "right" }), @term(sort.parts[at], is_known, depth))
     }))
     "fn" => @lambda(sort, is_known, depth)
-    else => panic("a value of a type variable comes from a name")
+    else => settled(call(method_at("make", sort), [:number(@rng.below(10))]), sort, is_known)
   }
 }
 
@@ -267,7 +343,7 @@ fn Author.global_call(edit self, sort: Sort, is_known: Bool, depth: Int) -> Term
     known.extend(parameter.variables())
   }
 
-  callee = Term.global(global.name)
+  callee = Term.global(global.name, choices)
   term = if @rng.chance(0.7) {
     call(callee, arguments)
   } else {
@@ -287,7 +363,8 @@ fn Author.find_global(edit self, sort: Sort, is_call: Bool) -> (Global, Choices)
       if not choices.has(name) { choices[name] = @sort(1) }
     }
 
-    if global.sort.parameters().all(each => @can_make(each.filled(choices))) {
+    if global.sort.parameters().all(each => @can_make(each.filled(choices)))
+        and @has_all(global.needs, choices) {
       return (global, choices)
     }
   }
@@ -299,4 +376,4 @@ fn settled(take term: Term, sort: Sort, is_known: Bool) -> Term {
   if is_known { term } else { :annotated(Frozen.of(term), sort) }
 }
 
-fn Author.one_of(edit self, texts: [Text]) -> Text { texts[@rng.below(texts.size)] }
+fn Author.one_of<T: Copy>(edit self, items: [T]) -> T { items[@rng.below(items.size)] }

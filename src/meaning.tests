@@ -1,5 +1,8 @@
 // What a source program means, worked out from README.md and NOTES.md with none of the compiler.
-import ./samples { Case, Definition, Sample, Term }
+//
+// There are no records here. A running function knows what its type variables stand for, and a
+// method looks up the impl for the type that it's really used at. `where` clauses play no part.
+import ./samples { Choices, Definition, Need, Sample, Term }
 
 type Value =
   | number(Int)
@@ -9,14 +12,17 @@ type Value =
   | primitive(Text)  // Cons, or a built-in function
   | closure(List<Text>, Frozen<Term>, Frozen<Scope>)
 
-type Scope { locals: List<(Text, Value)> = [] }  // The innermost is last.
+type Scope {
+  choices: Choices = Map(),
+  locals: List<(Text, Value)> = [],  // The innermost is last.
+}
 
 // Why a run ended early.
 type Stop = division_by_zero(dividend: Int) | overflow
 
 // What a call of a function that has no parameters comes to.
 pub fn outcome(sample: Sample, function: Str) -> Text {
-  result = evaluate(sample, Scope {}, samples.call(:global(function), [])) catch stop {
+  result = evaluate(sample, Scope {}, samples.call(samples.plain(function), [])) catch stop {
     return match stop {
       :division_by_zero(dividend) => "error: division by zero, of {dividend}"
       :overflow => "error: the result doesn't fit in an Int"
@@ -31,7 +37,11 @@ fn evaluate(sample: Sample, scope: Scope, term: Term) -> Value {
     :number(value) => :number(value)
     :string(value) => :string(value)
     :local(name) => (scope.locals.last_where(local => local.0 == name) else panic("it's bound")).1
-    :global(name) => global(sample, name)
+    :global(name, choices) => global(
+      sample,
+      name,
+      Map.of_pairs(choices.map((variable, sort) => (variable, sort.filled(scope.choices)))),
+    )
     :list(items) => {
       var list = Value.built("Nil", [])
       for item in reverse items.map(item => evaluate(sample, scope, item)) {
@@ -81,17 +91,28 @@ fn evaluate(sample: Sample, scope: Scope, term: Term) -> Value {
   }
 }
 
-fn global(sample: Sample, name: Str) -> Value {
+fn global(sample: Sample, name: Str, choices: Choices) -> Value {
   if sample.functions.first_where(each => each.name == name) is some(function) {
-    return closure_of(function)
+    return closure_of(function, choices)
+  }
+
+  if samples.interfaces.first_where(each => each.methods.any(method => method.name == name))
+      is some(interface) {
+    need = Need { interface: interface.name, sort: choices[samples.own.name] }
+    (instance, parts) = sample.instance_for(need) else panic("the program is valid")
+    return closure_of(
+      instance.methods.first_where(each => each.name == name)
+        else panic("an impl has every method"),
+      parts,
+    )
   }
 
   if name is "Nil" | "True" | "False" { :built(name, []) } else { :primitive(name) }
 }
 
-fn closure_of(definition: Definition) -> Value {
+fn closure_of(definition: Definition, choices: Choices) -> Value {
   names = definition.parameters.map(parameter => parameter.name)
-  :closure(names, Frozen.of(definition.body), Frozen.of(Scope {}))
+  :closure(names, Frozen.of(definition.body), Frozen.of(Scope { choices }))
 }
 
 fn apply(sample: Sample, function: Value, arguments: [Value]) -> Value {
@@ -147,7 +168,7 @@ fn Value.text(self) -> Text {
 }
 
 fn outcome_of(number: Term) -> Text {
-  body = samples.call(:global("int_to_text"), [number])
+  body = samples.call(samples.plain("int_to_text"), [number])
   main = Definition { name: "main", parameters: [], returns: samples.text_sort, body }
   outcome(Sample { functions: [main] }, "main")
 }

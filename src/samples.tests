@@ -4,6 +4,9 @@
 // A type. A variable's name is in lower case, and a function's parts end with its result.
 pub data Sort { name: Text, parts: List<Sort> = [] }
 
+// What each of some type variables stands for.
+pub type Choices = Map<Text, Sort>
+
 pub const int_sort = Sort { name: "Int" }
 pub const text_sort = Sort { name: "Text" }
 pub const bool_sort = Sort { name: "Bool" }
@@ -24,14 +27,14 @@ pub fn Sort.variables(self) -> List<Text> {
   if @is_variable() { [@name] } else { @parts.flat_map(part => part.variables()) }
 }
 
-pub fn Sort.filled(self, choices: Map<Text, Sort>) -> Sort {
+pub fn Sort.filled(self, choices: Choices) -> Sort {
   if @is_variable() { return choices[@name] }
   Sort { name: @name, parts: @parts.map(part => part.filled(choices)) }
 }
 
 // What this type's variables have to be for it to become `wanted`, if anything would do.
-pub fn Sort.choices_for(self, wanted: Sort) -> Map<Text, Sort>? {
-  var choices = Map<Text, Sort>()
+pub fn Sort.choices_for(self, wanted: Sort) -> Choices? {
+  var choices = Choices()
   @guess(wanted, edit choices)
   if @variables().all(name => choices.has(name)) and @filled(choices) == wanted {
     choices
@@ -40,7 +43,7 @@ pub fn Sort.choices_for(self, wanted: Sort) -> Map<Text, Sort>? {
   }
 }
 
-fn Sort.guess(self, wanted: Sort, edit choices: Map<Text, Sort>) {
+fn Sort.guess(self, wanted: Sort, edit choices: Choices) {
   if @is_variable() { choices[@name] = wanted }
   for at, part in @parts {
     if wanted.parts.get(at) is some(other) { part.guess(other, edit choices) }
@@ -63,7 +66,7 @@ pub type Term =
   | number(Int)
   | string(Text)
   | local(Text)
-  | global(Text)  // a function or a constructor
+  | global(Text, Choices)  // a function, a method or a constructor, and the types that it's used at
   | list(List<Term>)
   | pair(List<(Text, Term)>)
   | field(Frozen<Term>, Text)
@@ -77,6 +80,8 @@ pub type Term =
   | binary(Frozen<Term>, Text, Frozen<Term>)
 
 pub data Case { constructor: Text, names: List<Text>, body: Term }
+
+pub fn plain(name: Str) -> Term { :global(name, Map()) }
 
 pub fn call(take callee: Term, arguments: [Term]) -> Term { :call(Frozen.of(callee), arguments) }
 
@@ -104,7 +109,7 @@ pub fn Term.text(self) -> Text {
   match self {
     :number(value) => "{value}"
     :string(value) => "\"{value.replace("\\", `\\`).replace("\"", `\"`).replace("\n", `\n`)}\""
-    :local(name) | :global(name) => name
+    :local(name) | :global(name, _) => name
     :list(items) => "[{terms_text(items)}]"
     :pair(fields) =>
       "Pair \{ {fields.map(((name, value)) => "{name}: {value.text()}").join(", ")} }"
@@ -137,17 +142,99 @@ fn Case.text(self) -> Text {
   "{@constructor}{names} => {@body.text()}"
 }
 
-pub data Definition { name: Text, parameters: List<Local>, returns: Sort, body: Term }
+// An interface of a type, such as `Show[a]` in a `where` clause.
+pub data Need { interface: Text, sort: Sort }
 
-pub fn Definition.text(self) -> Text {
-  parameters = @parameters.map(each => "{each.name}: {each.sort.text()}").join(", ")
-  "fn {@name}({parameters}) -> {@returns.text()} = {@body.text()}"
+pub fn Need.text(self) -> Text { "{@interface}[{@sort.text()}]" }
+
+fn clause(keyword: Str, needs: [Need]) -> Text {
+  if needs.is_empty() { "" } else { " {keyword} {needs.map(need => need.text()).join(", ")}" }
 }
 
-pub data Sample { functions: List<Definition> = [] }
+pub data Definition {
+  name: Text,
+  parameters: List<Local>,
+  returns: Sort,
+  needs: List<Need> = [],
+  body: Term,
+}
+
+pub fn Definition.text(self) -> Text {
+  "{signature(@name, @parameters, @returns)}{clause("where", @needs)} = {@body.text()}"
+}
+
+fn signature(name: Str, parameters: [Local], returns: Sort) -> Text {
+  texts = parameters.map(each => "{each.name}: {each.sort.text()}")
+  "fn {name}({texts.join(", ")}) -> {returns.text()}"
+}
+
+pub fn numbered(sorts: [Sort]) -> List<Local> {
+  List.filled_by(sorts.size, at => Local { name: "p{at}", sort: sorts[at] })
+}
+
+// A method's type is in terms of `own`, its interface's variable.
+pub data Interface { name: Text, parents: List<Text>, methods: List<Local> }
+
+pub const own = Sort { name: "t" }
+
+// Every sample has these. Parents come first, and Full reaches Show by two routes of two steps.
+pub const interfaces: List<Interface> = [
+  Interface { name: "Show", parents: [], methods: [method("show", [own], text_sort)] },
+  Interface { name: "Make", parents: ["Show"], methods: [method("make", [int_sort], own)] },
+  Interface {
+    name: "Mix",
+    parents: ["Show"],
+    methods: [method("mix", [own, own], own), method("compare", [own, own], text_sort)],
+  },
+  Interface {
+    name: "Full",
+    parents: ["Mix", "Make"],
+    methods: [method("spell", [own], text_sort)],
+  },
+]
+
+fn method(name: Str, parameters: [Sort], returns: Sort) -> Local {
+  Local { name, sort: function_sort(parameters, returns) }
+}
+
+pub fn parents_of(name: Str) -> List<Text> {
+  (interfaces.first_where(each => each.name == name) else panic("it's an interface")).parents
+}
+
+fn Interface.text(self) -> Text {
+  parents = clause("extends", @parents.map(interface => Need { interface, sort: own }))
+  methods = @methods.map(
+    each => signature(each.name, numbered(each.sort.parameters()), each.sort.returns())
+  )
+  "interface {@name}[{own.text()}]{parents} \{ {methods.join(" ")} }"
+}
+
+pub data Instance { provides: Need, needs: List<Need>, methods: List<Definition> }
+
+fn Instance.text(self) -> Text {
+  methods = @methods.map(each => each.text()).join("\n  ")
+  "impl {@provides.text()}{clause("where", @needs)} \{\n  {methods}\n}"
+}
+
+pub data Sample { instances: List<Instance> = [], functions: List<Definition> = [] }
 
 pub fn Sample.declarations(self) -> List<Text> {
-  @functions.map(function => function.text()) + [`record Pair[a, b] { left: a, right: b }`]
+  @functions.map(function => function.text())
+    + @instances.map(instance => instance.text())
+    + interfaces.map(interface => interface.text())
+    + [`record Pair[a, b] { left: a, right: b }`]
+}
+
+// The impl that applies, and what its variables stand for.
+pub fn Sample.instance_for(self, need: Need) -> (read Instance, Choices)? {
+  for instance in @instances {
+    if instance.provides.interface == need.interface
+        and instance.provides.sort.choices_for(need.sort) is some(choices) {
+      return (instance, choices)
+    }
+  }
+
+  none
 }
 
 test "a term is written with the parentheses that it needs" {

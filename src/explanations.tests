@@ -1,3 +1,4 @@
+import ./compiler
 import ./helpers { header_of, type_of }
 import ./impl_table { ImplTable, Requirement }
 import ./types { Type }
@@ -24,4 +25,28 @@ test "it says what to do about a variable, or a type that isn't settled" {
   expect complaint(:variable("t")).last() == "add Show[t] to this declaration's `where` clause"
   expect complaint(:unknown(0)).last()
     == "nothing says what type ? is, so add an annotation such as ([]: List[Int])"
+}
+
+test "a derivation has a step for each of an impl's parts, and for each parent on a route" {
+  compiled = compiler.compile([
+    `interface Show[a] { fn show(x: a) -> Text }`,
+    `interface B[a] extends Show[a] {}`,
+    `interface C[a] extends B[a] {}`,
+    "type Pair[a, b] = Pair(a, b)",
+    `impl Show[Int] { fn show(x: Int) -> Text = "" }`,
+    `impl Show[Pair[a, b]] where Show[a], Show[b] { fn show(x: Pair[a, b]) -> Text = "" }`,
+    "fn f(x: a) -> Text where C[a] = show(Pair(x, 1))",
+    `fn main() -> Text = ""`,
+  ])
+
+  expect compiled.program.functions[2].comments == [
+    `
+      show needs Show[Pair[a, Int]], and gets show_Pair(c_a.parent_B.parent_Show, show_Int())
+        Show[Pair[a, Int]] is built by impl Show[Pair[a, b]]
+          Show[a] is a parent of B[a]
+            B[a] is a parent of C[a]
+              C[a] is assumed, so the caller passes it
+          Show[Int] is built by impl Show[Int]
+      `,
+  ]
 }

@@ -1,5 +1,6 @@
 // Cuts text into tokens.
 import scan
+import ./layout
 
 pub type Kind =
   | lower_name  // a variable, a function, a field or a type variable
@@ -14,35 +15,120 @@ pub data Token { kind: Kind, spelling: Text, offset: Size }
 
 const keywords = words("else extends fn if impl in interface let match record then type where _")
 
-// A symbol comes before any that it starts with.
-const symbols = words(`-> => == != <= >= && || ++ ( ) [ ] { } , : . = | < > + - * / % !`)
-
 fn words(text: Str) -> List<Text> { text.words().map(word => copy word) }
 
-const word_characters = ascii_set_where(c => c is 'a'..='z' | 'A'..='Z' | '0'..='9' | '_')
+pub const word_characters = ascii_set_where(c => c is 'a'..='z' | 'A'..='Z' | '0'..='9' | '_')
+const short_symbols = ascii_set(`()[]{},:.=|<>+-*/%!`)
+
+pub table is_long_symbol(first: u8, second: u8) -> Bool {
+  '-' or '='               | '>' => true
+  '=' or '!' or '<' or '>' | '=' => true
+  '&'                      | '&' => true
+  '|'                      | '|' => true
+  '+'                      | '+' => true
+  _                        | _   => false
+}
 
 pub fn tokenize(text: Str) -> List<Token> {
-  var input = scan.new(text, scan.Comments { line: "#" }), tokens = List<Token>()
-  _ = input.eat("\u{feff}")
-  while input.skip_to_token() is not none {
-    offset = input.offset()
-    kind = read_token(edit input)
-    tokens.push(Token { kind, spelling: input.text_since(offset), offset })
+  claim offset_of(text, result, 0) == layout.gap_end(text, layout.text_start(text), false)
+  claim every at in 0..result.size { is_token(text, result[at], offset_of(text, result, at + 1)) }
+
+  var tokens = List<Token>()
+  var offset = skip_gap(text, if text.starts_with("\u{feff}") { 3 } else { 0 })
+  while offset < text.size {
+    invariant offset <= text.size
+    invariant (tokens.get(0)?.offset else offset)
+      == layout.gap_end(text, layout.text_start(text), false)
+    invariant every at in 0..tokens.size {
+      is_token(text, tokens[at], tokens.get(at + 1)?.offset else offset)
+    }
+
+    end = skip_token(text, offset)
+    spelling = text[offset..end]
+    tokens.push(Token { kind: kind_of(spelling), spelling, offset })
+    offset = skip_gap(text, end)
   }
 
   tokens
 }
 
-fn read_token(edit input: scan.Scanner) -> Kind {
-  word = input.eat_while(word_characters)
-  if not word.is_empty() { return kind_of_word(word) }
-  if input.eat("\"") { return read_string(edit input) }
-  for symbol in symbols {
-    if input.eat(symbol) { return :symbol }
+// Past the last token, it's the end of the text.
+pub spec fn offset_of(text: [u8], tokens: [Token], at: Int) -> Int {
+  if 0 <= at < tokens.size { tokens[at].offset } else { text.size }
+}
+
+// Whether the text has this token, and has the one after it at `next`.
+pub spec fn is_token(text: [u8], token: Token, next: Int) -> Bool {
+  token.offset < text.size
+    and token.spelling == layout.spelling_at(text, token.offset)
+    and next == layout.next_token(text, token.offset)
+}
+
+fn skip_gap(text: [u8], start: Size) -> Size {
+  require start <= text.size
+  claim result == layout.gap_end(text, start, false)
+
+  var is_comment = false
+  for at in start..text.size {
+    invariant layout.gap_end(text, at, is_comment) == layout.gap_end(text, start, false)
+
+    if text[at] == '#' { is_comment = true }
+    if text[at] == '\n' { is_comment = false }
+    if not is_comment and not text[at].is_space() { return at }
   }
 
-  _ = input.next()
-  :invalid("this character isn't part of the language")
+  text.size
+}
+
+fn skip_token(text: [u8], start: Size) -> Size {
+  require start < text.size
+  claim result == layout.token_end(text, start)
+
+  first = text[start]
+  if word_characters.has(first) { return text.skip(start + 1, word_characters) }
+  if first == '"' { return skip_string(text, start + 1) }
+  if text.get(start + 1) is some(second) and is_long_symbol(first, second) { return start + 2 }
+
+  // It's one character, which may have several bytes.
+  var end = start + 1
+  while end < text.size and 0x80 <= text[end] < 0xc0 {
+    invariant layout.character_end(text, end) == layout.character_end(text, start + 1)
+
+    end += 1
+  }
+
+  end
+}
+
+fn skip_string(text: [u8], start: Size) -> Size {
+  require start <= text.size
+  claim result == layout.string_end(text, start, false)
+
+  var is_escaped = false
+  for at in start..text.size {
+    invariant layout.string_end(text, at, is_escaped) == layout.string_end(text, start, false)
+
+    match text[at] {
+      '\n' | '\r' => return at
+      '"' if not is_escaped => return at + 1
+      other => is_escaped = other == '\\' and not is_escaped
+    }
+  }
+
+  text.size
+}
+
+fn kind_of(spelling: Str) -> Kind {
+  first = spelling[0]
+  if word_characters.has(first) { return kind_of_word(spelling) }
+  if first == '"' { return kind_of_string(spelling[1..]) }
+  is_symbol = if spelling.size == 1 {
+    short_symbols.has(first)
+  } else {
+    is_long_symbol(first, spelling[1])
+  }
+
+  if is_symbol { :symbol } else { :invalid("this character isn't part of the language") }
 }
 
 fn kind_of_word(word: Str) -> Kind {
@@ -56,10 +142,9 @@ fn kind_of_word(word: Str) -> Kind {
 }
 
 // Reads what follows an opening quote.
-fn read_string(edit input: scan.Scanner) -> Kind {
-  var value = "", mistake: Text? = none
-  while input.peek() is some(next) and next != '\n' and next != '\r' {
-    _ = input.next()
+fn kind_of_string(rest: Str) -> Kind {
+  var input = scan.new(rest), value = "", mistake: Text? = none
+  while input.next() is some(next) {
     if next == '"' {
       return if mistake is some(reason) { :invalid(reason) } else { :string(value) }
     }

@@ -31,3 +31,12 @@ test "each token is spelled as the text has it" (text: Text) {
 test "braces and commas are symbols" {
   expect kinds(`{a, }`) == [:symbol, :lower_name, :symbol, :symbol]
 }
+
+test "a text ends at a quote that isn't escaped, or else with its line" {
+  expect tokenize(`"\\" "\"#" "\` + "\r\n\"é").map(token => token.spelling)
+    == [`"\\"`, `"\"#"`, `"\`, `"é`]
+}
+
+test "a byte order mark is only skipped at the start" {
+  expect kinds("\u{feff}x\u{feff}") is [:lower_name, :invalid(_)]
+}

@@ -1,0 +1,62 @@
+// Where a text's tokens begin and end, for claims. The lexer is proved to agree.
+import ./lexer { is_long_symbol, word_characters }
+
+// Where reading begins, which is after any byte order mark.
+pub spec fn text_start(text: [u8]) -> Int {
+  if text.starts_with("\u{feff}") { 3 } else { 0 }
+}
+
+// Where the next token begins, after any spaces and comments. With none, it's the end of the text.
+pub spec fn gap_end(text: [u8], at: Int, is_comment: Bool) -> Int {
+  require 0 <= at <= text.size
+  decreases text.size - at
+  claim at <= result <= text.size
+  claim result == text.size or not text[result].is_space()
+
+  if at == text.size { return at }
+  continues = text[at] == '#' or (is_comment and text[at] != '\n')
+  if continues or text[at].is_space() { gap_end(text, at + 1, continues) } else { at }
+}
+
+// Where the token that begins at `at` ends.
+pub spec fn token_end(text: [u8], at: Int) -> Int {
+  require 0 <= at < text.size
+  claim at < result <= text.size
+
+  if word_characters.has(text[at]) { return text.skip(at + 1, word_characters) }
+  if text[at] == '"' { return string_end(text, at + 1, false) }
+  if at + 1 < text.size and is_long_symbol(text[at], text[at + 1]) { return at + 2 }
+  character_end(text, at + 1)
+}
+
+// A string ends with its closing quote, or else with its line.
+pub spec fn string_end(text: [u8], at: Int, is_escaped: Bool) -> Int {
+  require 0 <= at <= text.size
+  decreases text.size - at
+  claim at <= result <= text.size
+
+  if at == text.size or text[at] is '\n' | '\r' { return at }
+  if text[at] == '"' and not is_escaped { return at + 1 }
+  string_end(text, at + 1, text[at] == '\\' and not is_escaped)
+}
+
+// The rest of a character, in UTF-8.
+pub spec fn character_end(text: [u8], at: Int) -> Int {
+  require 0 <= at <= text.size
+  decreases text.size - at
+  claim at <= result <= text.size
+
+  if at < text.size and 0x80 <= text[at] < 0xc0 { character_end(text, at + 1) } else { at }
+}
+
+// The token that begins at `at`. It's empty at the end of the text.
+pub spec fn spelling_at(text: [u8], at: Int) -> [u8] {
+  if 0 <= at < text.size { text[at..token_end(text, at)] } else { [] }
+}
+
+// Where the token after the one at `at` begins.
+pub spec fn next_token(text: [u8], at: Int) -> Int {
+  claim 0 <= result <= text.size and (at < result or result == text.size)
+
+  if 0 <= at < text.size { gap_end(text, token_end(text, at), false) } else { text.size }
+}

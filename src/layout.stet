@@ -1,4 +1,5 @@
-// Where a text's tokens begin and end, for claims. The lexer is proved to agree.
+// Where a text's tokens and declarations begin and end, for claims. `lexer.tokenize` and
+// `source.split` are proved to agree.
 import ./lexer { is_long_symbol, word_characters }
 
 // Where reading begins, which is after any byte order mark.
@@ -59,4 +60,38 @@ pub spec fn next_token(text: [u8], at: Int) -> Int {
   claim 0 <= result <= text.size and (at < result or result == text.size)
 
   if 0 <= at < text.size { gap_end(text, token_end(text, at), false) } else { text.size }
+}
+
+// The text of each declaration from the token at `at` on. The first began at `start`, and has
+// `open` braces open so far.
+pub spec fn declarations_from(text: [u8], start: Int, at: Int, open: Int) -> [[u8]] {
+  require 0 <= start <= at <= text.size
+  decreases text.size - at
+
+  if at == text.size { return [] }
+  next = next_token(text, at)
+  still_open = open + braces_opened(spelling_at(text, at))
+  if next == text.size or starts_declaration(text, next, still_open) {
+    [text[start..token_end(text, at)]] + declarations_from(text, next, next, 0)
+  } else {
+    declarations_from(text, start, next, still_open)
+  }
+}
+
+pub spec fn declarations(file: [u8]) -> [[u8]] {
+  first = gap_end(file, text_start(file), false)
+  declarations_from(file, first, first, 0)
+}
+
+pub spec fn braces_opened(spelling: [u8]) -> Int {
+  if spelling == "\{" { 1 } else if spelling == "}" { -1 } else { 0 }
+}
+
+pub spec fn starts_declaration(text: [u8], at: Int, open: Int) -> Bool {
+  word = spelling_at(text, at)
+  word == "type"
+    or word == "record"
+    or word == "interface"
+    or word == "impl"
+    or (word == "fn" and open <= 0 and spelling_at(text, next_token(text, at)) != "(")
 }

@@ -1,15 +1,26 @@
 // Cuts a file into its declarations, and finds places in it again.
 import scan
-import ./lexer
+import ./layout
+import ./lexer { offset_of }
 import ./problems { Place }
 
 // One declaration's text, from its first token to its last, and its offset in the file.
 pub data Piece { text: Text, start: Size }
 
 pub fn split(file: Str) -> List<Piece> {
+  claim result.map(piece => piece.text) == layout.declarations(file)
+
   tokens = lexer.tokenize(file)
   var pieces = List<Piece>(), first = 0, open_braces = 0
   for at, token in tokens {
+    invariant 0 <= first <= at and offset_of(file, tokens, first) <= offset_of(file, tokens, at)
+    invariant pieces.map(piece => piece.text) + layout.declarations_from(
+      file,
+      offset_of(file, tokens, first),
+      offset_of(file, tokens, at),
+      open_braces,
+    ) == layout.declarations(file)
+
     if token.spelling == "\{" { open_braces += 1 }
     if token.spelling == "}" { open_braces -= 1 }
     if at + 1 == tokens.size or starts_declaration(tokens[at + 1..], open_braces) {

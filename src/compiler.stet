@@ -5,12 +5,32 @@ import ./names { Names }
 import ./parser
 import ./printer
 import ./problems { Problem }
+import ./reordering
+import ./source
 import ./syntax { Program }
 import ./translator { Translator }
 import ./types
 
 // The tree's places are those of the source, for the errors that running it may give.
 pub data Compiled { program: Program, text: Text }
+
+pub fn compile_file(file: Str) -> Compiled { compile(declarations_of(file)) }
+
+fn declarations_of(file: Str) -> List<Text> { source.split(file).map(piece => piece.text) }
+
+// Moving whole declarations around a file changes neither what it compiles to nor its problem.
+pub proof fn moving_lines_is_ignored(file: Str, moved: Str, blocks: [Text], shuffled: [Text]) {
+  require is_permutation(blocks, shuffled)
+  require reordering.is_made_of(file, blocks), reordering.is_made_of(moved, shuffled)
+  require declarations_of(file) returns _, declarations_of(moved) returns _  // Neither panics.
+
+  claim if compile_file(file) returns compiled { identical(compile_file(moved), compiled) }
+  claim if compile_file(file) fails problem { compile_file(moved) fails problem }
+
+  reordering.keeps_declarations(file, moved, blocks, shuffled)
+  prove is_permutation(declarations_of(file), declarations_of(moved))
+  order_is_ignored(declarations_of(file), declarations_of(moved))
+}
 
 // Sorting comes before anything else, so no later step can tell what the order was.
 pub fn compile(declarations: [Text]) -> Compiled { compile_in_order(declarations.sorted()) }
@@ -24,17 +44,17 @@ pub proof fn order_is_ignored(declarations: [Text], reordered: [Text]) {
 }
 
 fn compile_in_order(declarations: [Text]) -> Compiled {
-  source = parser.parse(declarations)
-  definitions = Definitions(source)
+  parsed = parser.parse(declarations)
+  definitions = Definitions(parsed)
   var translator = Translator(definitions, Names(declarations))
   program = Program {
-    data_types: source.data_types
-      + source.interfaces.map(interface => translator.interface_record(interface)),
-    functions: source.impls.map(impl => translator.impl_builder(impl))
-      + source.functions.map(function => translator.function(function)),
+    data_types: parsed.data_types
+      + parsed.interfaces.map(interface => translator.interface_record(interface)),
+    functions: parsed.impls.map(impl => translator.impl_builder(impl))
+      + parsed.functions.map(function => translator.function(function)),
   }
 
-  check_main(source)
+  check_main(parsed)
   texts = program.data_types.map(printer.data_type) + program.functions.map(printer.function)
   check_output(program, texts)
   Compiled { program, text: texts.join("\n\n") + "\n" }

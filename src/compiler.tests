@@ -1,7 +1,6 @@
 import random
 import ./lexer
 import ./machine
-import ./source
 
 const library = `
   interface Show[a] { fn show(x: a) -> Text }
@@ -14,8 +13,6 @@ const library = `
   fn twice(x: a) -> Text where Show[a] = show(x) ++ show(x)
   fn apply(x: a, f: fn(a) -> b) -> b = f(x)
   `
-
-fn compile_file(file: Str) -> Compiled { compile(source.split(file).map(piece => piece.text)) }
 
 // What the program prints, or why it's rejected. The compiled text has to print the same.
 fn outcome(main_body: Str, declarations: Str = "") -> Text {

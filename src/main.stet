@@ -31,7 +31,7 @@ fn main() -> u8 {
   }
 
   text = bytes.utf8() else return io.report(exit_unreadable, "dictpass: {file} isn't UTF-8")
-  compiled = compiler.compile(source.split(text).map(piece => piece.text)) catch problem {
+  compiled = compiler.compile_file(text) catch problem {
     return report(exit_rejected, file.text(), text, problem)
   }
 

@@ -6,7 +6,6 @@
 import random
 import ./compiler
 import ./machine
-import ./source
 
 table Kind | title: Str | parents: List<Text> {
   base     | "Base"     | []
@@ -140,7 +139,7 @@ fn outcome(edit rng: random.Rng, rules: [Rule], functions: [Text]) -> Text {
     return if problem.message.contains(" overlaps ") { "overlaps" } else { problem.message }
   }
 
-  machine.run(compiler.compile(source.split(compiled.text).map(piece => piece.text)).program)
+  machine.run(compiler.compile_file(compiled.text).program)
 }
 
 // Kinds that have fewer ancestors are likelier, so that many programs are valid.

@@ -78,10 +78,21 @@ pub spec fn is_held(
 
 // The records on the way from one that the caller passes to `wanted`, including both.
 pub fn route(givens: Givens, wanted: Assumption) -> List<Assumption> {
+  claim result.first() is some(passed) and givens.has(passed) and givens[passed] is none
+  claim result.last() == wanted
+  claim every at in 1..result.size { holds(givens, result[at - 1], result[at]) }
+
   var steps: List<Assumption> = [wanted]
   while givens[steps[steps.size - 1]] is some(interface) {
+    invariant steps.first() == wanted and every step in steps { step.variable == wanted.variable }
+    invariant every at in 1..steps.size { holds(givens, steps[at], steps[at - 1]) }
+
     steps.push(Assumption { interface, variable: wanted.variable })
   }
 
   steps.reversed()
+}
+
+pub spec fn holds(givens: Givens, child: Assumption, parent: Assumption) -> Bool {
+  child.variable == parent.variable and givens.has(parent) and givens[parent] == child.interface
 }

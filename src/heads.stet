@@ -68,6 +68,10 @@ pub spec fn node_count(term: Type) -> Int {
 
 // Returns what the variable stands for, or none if the head doesn't have it.
 pub fn part_for(head: Type, subject: Type, variable: Text) -> Type? {
+  claim if result is none {
+    every part: Type { not stands_for(head, subject, variable, part) }
+  }
+
   claim if result is some(part) { stands_for(head, subject, variable, part) }
   claim if result is some(part) { node_count(part) <= node_count(subject) }
   claim if result is some(part) and head is :named(_, _) { node_count(part) < node_count(subject) }

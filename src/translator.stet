@@ -13,6 +13,7 @@ import ./syntax {
   Arm, Assumption, Binding, DataType, Expr, Form, Function, Impl, Interface, Parameter, Signature,
   Typed,
 }
+import ./translation { Chosen, extends, is_given, is_record, spells }
 
 pub type Translator {
   definitions: read Definitions,
@@ -159,6 +160,15 @@ fn Translator.records_for(edit self, use: Use) -> List<Expr> {
 
 // `user` is what needs the record, for messages.
 fn Translator.record_for(edit self, place: Place, user: Str, requirement: Requirement) -> Expr {
+  claim extends(@names.chosen, old @names.chosen)
+  claim if succeeds {
+    every later: Chosen {
+      if extends(later, @names.chosen) {
+        is_record(result, requirement, @definitions.impls.headers, @givens, later)
+      }
+    }
+  }
+
   match resolver.resolve(@definitions.impls, @givens, requirement) {
     :derived(derivation) => {
       record = @spell_out(place, derivation)
@@ -170,17 +180,42 @@ fn Translator.record_for(edit self, place: Place, user: Str, requirement: Requir
 }
 
 fn Translator.spell_out(edit self, place: Place, derivation: Derivation) -> Expr {
+  claim extends(@names.chosen, old @names.chosen)
+  claim if succeeds {
+    every later: Chosen {
+      if extends(later, @names.chosen) { spells(result, derivation, @givens, later) }
+    }
+  }
+
   match derivation.source {
     :built(header, parts) => {
       builder = Expr(place, :name(@names.name_for(:builder(header))))
-      Expr(place, :call(builder, parts.map(part => @spell_out(place, part))))
+      var arguments = List<Expr>()
+      for at, part in parts {
+        invariant arguments.size == at and extends(@names.chosen, old @names.chosen)
+        invariant translation.is_added_name(builder, :builder(header), @names.chosen)
+        invariant every later: Chosen {
+          if extends(later, @names.chosen) {
+            every done in 0..at { spells(arguments[done], parts[done], @givens, later) }
+          }
+        }
+
+        arguments.push(@spell_out(place, part))
+      }
+
+      Expr(place, :call(builder, arguments))
     }
     :given(assumption) => {
       route = givens.route(@givens, assumption)
       if route.size > nesting_limit { fail place.too_deep() }
       var record = Expr(place, :name(@names.name_for(:parameter(route[0]))))
-      for parent in route[1..] {
-        record = Expr(place, :field(record, @names.name_for(:parent_field(parent.interface))))
+      for at in 1..route.size {
+        invariant extends(@names.chosen, old @names.chosen)
+        invariant every later: Chosen {
+          if extends(later, @names.chosen) { is_given(record, route[at - 1], @givens, later) }
+        }
+
+        record = Expr(place, :field(record, @names.name_for(:parent_field(route[at].interface))))
       }
 
       record

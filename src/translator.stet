@@ -13,7 +13,9 @@ import ./syntax {
   Arm, Assumption, Binding, DataType, Expr, Form, Function, Impl, Interface, Parameter, Signature,
   Typed,
 }
-import ./translation { Chosen, extends, is_given, is_record, spells }
+import ./translation {
+  Chosen, Setting, are_records, are_rewritten, extends, is_given, is_record, is_rewritten, spells,
+}
 
 pub type Translator {
   definitions: read Definitions,
@@ -45,6 +47,10 @@ pub fn Translator.interface_record(edit self, interface: Interface) -> DataType 
 }
 
 pub fn Translator.function(edit self, source: Function) -> Function {
+  claim if succeeds {
+    is_rewritten(source.body, result.body, @setting(@names.chosen))
+  }
+
   signature = source.signature
   parameters = @assume(signature.assumptions) + signature.parameters
   body = @body(source)
@@ -97,24 +103,43 @@ fn Translator.assume(edit self, assumptions: [Assumption]) -> List<Typed> {
 }
 
 fn Translator.body(edit self, source: Function) -> Expr {
+  claim if succeeds { is_rewritten(source.body, result, @setting(@names.chosen)) }
+
   @overloaded = Map.of(checker.check_function(@definitions, source), use => (use.place, use))
   @rewrite(source.body)
 }
 
+// More names may be chosen afterward, so the claims below hold for any later choice of them.
+spec fn Translator.setting(self, chosen: Chosen) -> Setting {
+  Setting {
+    overloaded: @overloaded,
+    globals: @definitions.globals,
+    headers: @definitions.impls.headers,
+    givens: @givens,
+    chosen,
+  }
+}
+
 fn Translator.rewrite(edit self, expr: Expr) -> Expr {
+  claim extends(@names.chosen, old @names.chosen)
+  claim if succeeds {
+    every later: Chosen {
+      if extends(later, @names.chosen) { is_rewritten(expr, result, @setting(later)) }
+    }
+  }
+
   form: Form = match expr.form {
     :number(_) | :string(_) => return expr
     :name(_) => return @rewrite_name(expr)
     :call(callee, arguments) => @rewrite_call(callee, arguments)
-    :list(items) => :list(items.map(item => @rewrite(item)))
+    :list(items) => :list(@rewrite_each(items))
     :record(name, fields) => :record(name, @rewrite_bindings(fields))
     :field(record, name) => :field(@rewrite(record), name)
     :lambda(parameters, body) => :lambda(parameters, @rewrite(body))
     :let_in(bindings, body) => :let_in(@rewrite_bindings(bindings), @rewrite(body))
     :if_else(condition, if_true, if_false) =>
       :if_else(@rewrite(condition), @rewrite(if_true), @rewrite(if_false))
-    :matching(subject, arms) =>
-      :matching(@rewrite(subject), arms.map(arm => Arm { ..arm, body: @rewrite(arm.body) }))
+    :matching(subject, arms) => :matching(@rewrite(subject), @rewrite_arms(arms))
     :annotated(inner, term) => :annotated(@rewrite(inner), term)
     :negated(inner) => :negated(@rewrite(inner))
     :inverted(inner) => :inverted(@rewrite(inner))
@@ -124,12 +149,58 @@ fn Translator.rewrite(edit self, expr: Expr) -> Expr {
   Expr(expr.place, form)
 }
 
+fn Translator.rewrite_each(edit self, items: [Expr]) -> List<Expr> {
+  claim extends(@names.chosen, old @names.chosen)
+  claim if succeeds {
+    every later: Chosen {
+      if extends(later, @names.chosen) {
+        result.size == items.size
+          and every at in 0..items.size { is_rewritten(items[at], result[at], @setting(later)) }
+      }
+    }
+  }
+
+  items.map(item => @rewrite(item))
+}
+
 fn Translator.rewrite_bindings(edit self, bindings: [Binding]) -> List<Binding> {
+  claim extends(@names.chosen, old @names.chosen)
+  claim if succeeds {
+    every later: Chosen {
+      if extends(later, @names.chosen) { are_rewritten(bindings, result, @setting(later)) }
+    }
+  }
+
   bindings.map(binding => Binding { name: binding.name, value: @rewrite(binding.value) })
+}
+
+fn Translator.rewrite_arms(edit self, arms: [Arm]) -> List<Arm> {
+  claim extends(@names.chosen, old @names.chosen)
+  claim if succeeds {
+    every later: Chosen {
+      if extends(later, @names.chosen) {
+        result.size == arms.size and every at in 0..arms.size {
+          result[at].constructor == arms[at].constructor
+            and result[at].names == arms[at].names
+            and is_rewritten(arms[at].body, result[at].body, @setting(later))
+        }
+      }
+    }
+  }
+
+  arms.map(arm => Arm { ..arm, body: @rewrite(arm.body) })
 }
 
 // A method is a field of its record. A function has to be given its records, so it's wrapped.
 fn Translator.rewrite_name(edit self, name: Expr) -> Expr {
+  require name.form is :name(_)
+  claim extends(@names.chosen, old @names.chosen)
+  claim if succeeds {
+    every later: Chosen {
+      if extends(later, @names.chosen) { is_rewritten(name, result, @setting(later)) }
+    }
+  }
+
   place = name.place
   use = @overloaded.get(place) else return name
   global = @definitions.globals[use.name]
@@ -137,9 +208,17 @@ fn Translator.rewrite_name(edit self, name: Expr) -> Expr {
   if global.role == :method { return Expr(place, :field(records[0], use.name)) }
 
   :named(_, parameters_and_result) = global.term else panic("only a function has assumptions")
-  passed = List.filled_by(parameters_and_result.size - 1, at => @names.name_for(:argument(at)))
+  passed = @argument_names(parameters_and_result.size - 1)
   call = Expr(place, :call(name, records + passed.map(each => Expr(place, :name(each)))))
   Expr(place, :lambda(passed.map(each => Parameter { name: each, annotation: none }), call))
+}
+
+fn Translator.argument_names(edit self, count: Int) -> List<Text> {
+  claim extends(@names.chosen, old @names.chosen)
+  claim result.size == count
+    and every at in 0..count { @names.chosen.get(:argument(at)) == result[at] }
+
+  List.filled_by(count, at => @names.name_for(:argument(at)))
 }
 
 // A function that's called at once needs no wrapper, since its records go before its arguments.
@@ -148,13 +227,20 @@ fn Translator.rewrite_call(edit self, callee: Expr, arguments: [Expr]) -> Form {
       and @overloaded.get(callee.place) is some(use)
       and @definitions.globals[name].role == :function {
     records = @records_for(use)
-    return :call(callee, records + arguments.map(argument => @rewrite(argument)))
+    return :call(callee, records + @rewrite_each(arguments))
   }
 
-  :call(@rewrite(callee), arguments.map(argument => @rewrite(argument)))
+  :call(@rewrite(callee), @rewrite_each(arguments))
 }
 
 fn Translator.records_for(edit self, use: Use) -> List<Expr> {
+  claim extends(@names.chosen, old @names.chosen)
+  claim if succeeds {
+    every later: Chosen {
+      if extends(later, @names.chosen) { are_records(use, result, @setting(later)) }
+    }
+  }
+
   use.requirements.map(requirement => @record_for(use.place, use.name, requirement))
 }
 

@@ -38,6 +38,7 @@ type Author {
   parameters: List<Local> = [],
   locals: List<Local> = [],  // The innermost is last.
   may_fail: Bool = false,
+  wants_mistake: Bool = false,
 }
 
 fn first_globals() -> List<Global> {
@@ -57,12 +58,7 @@ fn first_globals() -> List<Global> {
 }
 
 pub fn write(seed: u64) -> Sample {
-  var author = Author { rng: random.new(seed) }
-  for interface in samples.interfaces {
-    for head in heads { author.add_instance(interface, head) }
-  }
-
-  for at in 0..6 { author.add_function("f{at}") }
+  var author = with_functions(seed)
   for at, name in case_names {
     author.may_fail = at % 3 == 0
     author.add_case(name)
@@ -71,6 +67,25 @@ pub fn write(seed: u64) -> Sample {
   author.may_fail = false
   author.add_case("main")
   author.sample
+}
+
+// Its last function has one term of another type than its place calls for.
+pub fn write_ill_typed(seed: u64) -> Sample {
+  var author = with_functions(seed)
+  author.add_case("main")
+  author.wants_mistake = true
+  while author.wants_mistake { author.add_function("f{author.sample.functions.size}") }
+  author.sample
+}
+
+fn with_functions(seed: u64) -> Author {
+  var author = Author { rng: random.new(seed) }
+  for interface in samples.interfaces {
+    for head in heads { author.add_instance(interface, head) }
+  }
+
+  for at in 0..6 { author.add_function("f{at}") }
+  author
 }
 
 // It's left out if a few tries find no `where` clause that would do.
@@ -224,6 +239,14 @@ fn Author.can_construct(self, sort: Sort) -> Bool {
 // A term of a type that can be made. `is_known` says whether what's to its left settles that type.
 // If not, the term settles it, so a program has annotations only where it could need them.
 fn Author.term(edit self, sort: Sort, is_known: Bool, depth: Int) -> Term {
+  if @wants_mistake and is_known and @rng.chance(0.1) {
+    other = @sort(1)
+    if other != sort {
+      @wants_mistake = false
+      return @term(other, false, depth)
+    }
+  }
+
   if @may_fail and @rng.chance(0.1) {
     failure = binary(:number(@rng.below(100_000)), @one_of(["/", "%"]), :number(0))
     return :let_in("_", Frozen.of(failure), Frozen.of(@term(sort, is_known, depth - 1)))

@@ -1,3 +1,4 @@
+import ./author
 import ./parser
 
 // Checks the body of `fn f(x: a, p: Pair[Int, a]) -> Int`.
@@ -44,6 +45,51 @@ test "mistakes in types and names" {
     ("let _ = fn(g) => g(g) in 0", "expected ?, but found fn(?) -> ?"),
   ] {
     expect verdict(body) == message
+  }
+}
+
+// The check of the compiled program uses this checker too, so it wouldn't notice such a slip.
+test "every part of every form has to have its type" {
+  for body in [
+    "if 1 then 2 else 3",
+    `if True then "" else 3`,
+    `if True then 2 else ""`,
+    `-""`,
+    "if !1 then 2 else 3",
+    `"" + 1`,
+    `1 + ""`,
+    "1 < 2",
+    "int_to_text(1)",
+    `f(x, "")`,
+    "[1]",
+    "fn() => 1",
+    `(fn() => "")()`,
+    `apply(1, fn(y: Text) => 1)`,
+    `("": Int)`,
+    `("": Text)`,
+    `let y = 1 in ""`,
+    "Pair \{ left: 1, right: 1 }",
+    `f(x, Pair { left: "", right: x })`,
+    `match Red { Red => "", _ => 1 }`,
+    `match Red { Red => 1, _ => "" }`,
+    `match [""] { Cons(y, _) => y, Nil => 1 }`,
+  ] {
+    expect verdict(body).starts_with("expected ")
+  }
+}
+
+test "a generated program is refused for one term of the wrong type" (seed: u64) {
+  set_time_limit(120s)
+  program = parser.parse(author.write_ill_typed(seed).declarations())
+  definitions = Definitions(program)
+  last = program.functions.size - 1
+  for function in program.functions[..last] {
+    expect check_function(definitions, function) succeeds
+  }
+
+  expect check_function(definitions, program.functions[last]) fails problems.Problem {
+    is_too_deep: false,
+    ..,
   }
 }
 

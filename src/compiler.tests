@@ -1,4 +1,6 @@
 import random
+import sim
+import tasks
 import ./lexer
 import ./machine
 
@@ -171,6 +173,7 @@ test "shuffling a file changes neither what it compiles to nor why it's rejected
   var rng = random.new(seed)
   rng.shuffle(edit declarations)
   expect listing(declarations.join(" # moved\n\n")) == before
+  expect listing(declarations.join(" ")) == before
 }
 
 fn listing(file: Str) -> Text {
@@ -184,6 +187,11 @@ test "the check of the output notices a record of the wrong type" {
     message: "expected Int, but found List[?]",
     ..,
   }
+
+  sim.allow_panics(1)
+  expect tasks.isolated(
+    () => check_output(Program {}, declarations_of(wrong))
+  ) fails tasks.StopReport { .. }
 }
 
 test "a program is refused if it's only too deep once its records are passed" {
@@ -191,6 +199,11 @@ test "a program is refused if it's only too deep once its records are passed" {
   body = "show({nested})" + ` ++ ""`.repeat(967)
   expect outcome(body) == "an expression or a type here nests more than 1000 levels deep"
   expect outcome(body.replace("show", "ignore"), `fn ignore(_: a) -> Text = "fits"`) == "fits"
+
+  file = "fn main() -> Text = {body}\n{library}"
+  main_number = declarations_of(file).sorted().find_where(text => text.starts_with("fn main"))
+  expect compile_file(file) fails Problem { place: some(place), .. }
+    and place.declaration == main_number
 }
 
 const shapes: [u8] = embed "../examples/shapes.dp"
@@ -204,4 +217,10 @@ test "a damaged program is compiled or rejected at a real place" (victim: u16, r
   _ = compile_file(file) catch problem {
     if problem.place is some(place) { expect source.locate(file, place).column <= file.size + 1 }
   }
+}
+
+test "the output has data types, then interfaces' records, then builders, then functions" {
+  compiled = compile_file(`fn main() -> Text = "" impl A[Z] {} interface A[a] {} type Z = Z`)
+  expect declarations_of(compiled.text)
+    == ["type Z = Z", `record A[a] {}`, `fn a_Z() -> A[Z] = A {}`, `fn main() -> Text = ""`]
 }

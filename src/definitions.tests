@@ -48,6 +48,7 @@ test "a method is a function that assumes its interface" {
 test "mistakes in interfaces and where clauses" {
   for (declaration, message) in [
     ("type Show = X", "the name Show is already taken"),
+    (`interface Show[b] {}`, "the name Show is already taken"),
     ("fn show() -> Int = 1", "the name show is already taken"),
     ("fn f(x: Show[a]) -> Int = 1", "Show is an interface, and not a type"),
     ("fn f(x: a) -> a where Eq[a] = x", "there's no interface named Eq"),
@@ -86,6 +87,7 @@ test "mistakes in impls" {
     (`Show[Int] {}`, "impl Show[Int] lacks the method show"),
     ("Show[Int] \{ {method} {method} }", "the method show appears twice"),
     (`Show[Int] { fn hide() -> Int = 1 }`, "Show has no method hide"),
+    (`Show[Int] { fn show(x: Int, x: Int) -> Text = "" }`, "the parameter x appears twice"),
     ("Show[Bool] \{ {method} }", "show has to be fn(Bool) -> Text here, but is fn(Int) -> Text"),
     (
       `Show[List[a]] { fn show(x: List[a]) -> Text where Show[a] = "" }`,
@@ -99,4 +101,12 @@ test "mistakes in impls" {
 test "overlapping impls are refused, though nothing uses them" {
   expect complaint([`interface A[a] {}`, `impl A[List[a]] {}`, `impl A[List[Int]] {}`])
     == "impl A[List[Int]] overlaps impl A[List[a]]"
+}
+
+test "an overlap names a type that both impls apply to" {
+  expect definitions_of([
+    `interface A[a] {}`,
+    `impl A[fn(a) -> Int] {}`,
+    `impl A[fn(Bool) -> b] {}`,
+  ]) fails problems.Problem { details: ["both would apply to fn(Bool) -> Int"], .. }
 }

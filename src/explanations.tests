@@ -23,8 +23,10 @@ test "a rejection names the missing requirement, and how the call came to need i
 
 test "it says what to do about a variable, or a type that isn't settled" {
   expect complaint(:variable("t")).last() == "add Show[t] to this declaration's `where` clause"
-  expect complaint(:unknown(0)).last()
-    == "nothing says what type ? is, so add an annotation such as ([]: List[Int])"
+  for unsettled in [Type.unknown(0), :named("Maybe", [:unknown(0)])] {
+    expect complaint(unsettled).last()
+      == "nothing says what type ? is, so add an annotation such as ([]: List[Int])"
+  }
 }
 
 test "a derivation has a step for each of an impl's parts, and for each parent on a route" {

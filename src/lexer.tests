@@ -10,7 +10,7 @@ test "the longest symbol is taken" {
 }
 
 test "a mistake is one token, and those after it are still read" {
-  for mistake in ["é", "1x", `"\q"`, "\"\u{1b}\"", "\"open\n"] {
+  for mistake in ["é", "@", "&", "1x", `"\q"`, "\"\u{1b}\"", "\"open\n"] {
     expect kinds("{mistake} x") is [:invalid(_), :lower_name]
   }
 }

@@ -64,3 +64,8 @@ test "a tail call takes no stack, and other recursion is limited" {
   expect number("sum(up_to(90, []))") == "4095"
   expect number("sum(up_to(100, []))") == "error: the recursion is too deep"
 }
+
+test "a run may have just as many unfinished expressions as the limit" {
+  expect number("-".repeat(98) + "1") == "1"
+  expect number("-".repeat(99) + "1") == "error: the recursion is too deep"
+}

@@ -23,6 +23,10 @@ test "a rejected program exits with 1, and the message says where" with scenario
     for (input, stderr) in [
       ("type A = B\nfn main() -> Text =\n  B", "-:3:3: error: expected Text, but found A\n"),
       ("fn main() -> Int = 1", "-:1:4: error: main has to be declared as `fn main() -> Text`\n"),
+      (
+        `fn main(x: Text) -> Text = x`,
+        "-:1:4: error: main has to be declared as `fn main() -> Text`\n",
+      ),
       ("", "-: error: the program has no `fn main() -> Text`\n"),
     ] {
       expect run_command("compile -", input) == CommandResult { exit_code: 1, stderr }

@@ -14,6 +14,7 @@ fn complaint(text: Str) -> Text {
 test "operators group by precedence, and then from the left" {
   expect form_of("1 + 2 * 3") is :binary(:add, _, Expr { form: :binary(:multiply, _, _), .. })
   expect form_of("1 - 2 - 3") is :binary(:subtract, Expr { form: :binary(:subtract, _, _), .. }, _)
+  expect form_of("a ++ b + c") is :binary(:join, _, _)
   expect form_of("!a && b") is :binary(:both, _, _)
   expect form_of("-a.b(c)") is :negated(Expr { form: :call(_, [_]), .. })
 }

@@ -14,6 +14,7 @@ test "methods, function values and words in texts don't start a declaration" {
 
 test "a brace that's left open only spoils its own declaration" {
   expect texts("impl A \{ type B fn f") == ["impl A \{", "type B", "fn f"]
+  expect texts("fn f } fn g") == ["fn f }", "fn g"]
 }
 
 test "a place is found wherever its declaration is" {

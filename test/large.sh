@@ -57,13 +57,25 @@ expect_output deep.dp 7
 nested 100000 > too_deep.dp
 expect_failure too_deep.dp 1 'more than 1000 levels deep'
 
-{
+ancestors() {
   cat library
   echo 'interface I0[a] extends Weigh[a] {}'
-  numbered 20000 'interface I@[a] extends I~[a] {}'
-  echo 'fn far(x: a) -> Int where I20000[a] = weigh(x)'
-} > ancestors.dp
-expect_failure ancestors.dp 1 'more than 1000 levels deep'
+  numbered "$1" 'interface I@[a] extends I~[a] {}'
+  echo "fn far(x: a) -> Int where I$1[a] = weigh(x)"
+  echo 'fn answer() -> Int = 7'
+}
+
+ancestors 990 > ancestors.dp
+expect_output ancestors.dp 7
+ancestors 20000 > too_many_ancestors.dp
+expect_failure too_many_ancestors.dp 1 'more than 1000 levels deep'
+
+{
+  cat library
+  echo 'fn count(n: Int) -> Int = if n == 0 then 0 else 1 + count(n - 1)'
+  echo 'fn answer() -> Int = count(4999900)'
+} > recursion.dp
+expect_output recursion.dp 4999900
 
 { cat library; echo 'fn answer() -> Int = 1 + answer()'; } > endless.dp
 expect_failure endless.dp 4 'the recursion is too deep'

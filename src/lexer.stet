@@ -36,9 +36,6 @@ pub fn tokenize(text: Str) -> List<Token> {
   var tokens = List<Token>()
   var offset = skip_gap(text, if text.starts_with("\u{feff}") { 3 } else { 0 })
   while offset < text.size {
-    invariant offset <= text.size
-    invariant (tokens.get(0)?.offset else offset)
-      == layout.gap_end(text, layout.text_start(text), false)
     invariant every at in 0..tokens.size {
       is_token(text, tokens[at], tokens.get(at + 1)?.offset else offset)
     }
@@ -70,8 +67,6 @@ fn skip_gap(text: [u8], start: Size) -> Size {
 
   var is_comment = false
   for at in start..text.size {
-    invariant layout.gap_end(text, at, is_comment) == layout.gap_end(text, start, false)
-
     if text[at] == '#' { is_comment = true }
     if text[at] == '\n' { is_comment = false }
     if not is_comment and not text[at].is_space() { return at }
@@ -91,11 +86,7 @@ fn skip_token(text: [u8], start: Size) -> Size {
 
   // It's one character, which may have several bytes.
   var end = start + 1
-  while end < text.size and 0x80 <= text[end] < 0xc0 {
-    invariant layout.character_end(text, end) == layout.character_end(text, start + 1)
-
-    end += 1
-  }
+  while end < text.size and 0x80 <= text[end] < 0xc0 { end += 1 }
 
   end
 }
@@ -106,8 +97,6 @@ fn skip_string(text: [u8], start: Size) -> Size {
 
   var is_escaped = false
   for at in start..text.size {
-    invariant layout.string_end(text, at, is_escaped) == layout.string_end(text, start, false)
-
     match text[at] {
       '\n' | '\r' => return at
       '"' if not is_escaped => return at + 1

@@ -1,5 +1,4 @@
 // The proof that a declaration is cut out of a file in the same way, whatever is around it.
-import ./lexer
 import ./layout {
   braces_opened, character_end, declarations_from, gap_end, next_token, spelling_at,
   starts_declaration, string_end, token_end,
@@ -51,6 +50,7 @@ pub proof fn keeps_declarations(file: [u8], moved: [u8], blocks: [Text], shuffle
   prove every text in in_blocks(blocks) + in_blocks(shuffled) {
     in_blocks(blocks).count_of(text) == in_blocks(shuffled).count_of(text)
   } by {
+    // Each side is a sum over the blocks, and a sum doesn't depend on their order.
     counted_by_blocks(blocks, text)
     counted_by_blocks(shuffled, text)
     permutation_sum(blocks, shuffled, block => declarations_after(block, 0).count_of(text))
@@ -87,15 +87,8 @@ proof fn cut_by_blocks(file: [u8], offset: Int, blocks: [Text]) {
   if blocks.is_empty() { return }
   block = blocks[0].bytes
   end = offset + block.size
-  prove has_lines(file, offset, block)
-  if blocks.size > 1 {
-    prove file[end + 1..] == joined(blocks[1..])
-    cut_by_blocks(file, end + 1, blocks[1..])
-    prove gap_end(file, end, false) == gap_end(file, end + 1, false)
-  }
+  if blocks.size > 1 { cut_by_blocks(file, end + 1, blocks[1..]) }
 
-  prove declarations_after(file, end) == in_blocks(blocks[1..])
-  prove begins_afresh(file, gap_end(file, end, false))
   first = gap_end(block, 0, false)
   same_gap(file, offset, block, 0, false)
   if first < block.size {
@@ -133,7 +126,6 @@ proof fn same_declarations(file: [u8], offset: Int, block: [u8], start: Int, at:
   next = next_token(block, at)
   still_open = open + braces_opened(spelling_at(block, at))
   prove ends_closed(block, next, still_open)
-  prove file[offset + start..token_end(file, offset + at)] == block[start..token_end(block, at)]
   if next < block.size {
     same_start(file, offset, block, next, still_open)
     if starts_declaration(block, next, still_open) {
@@ -152,8 +144,6 @@ proof fn same_start(file: [u8], offset: Int, block: [u8], at: Int, open: Int) {
   claim starts_declaration(file, offset + at, open) == starts_declaration(block, at, open)
 
   same_token(file, offset, block, at)
-  next = next_token(block, at)
-  if next < block.size { same_token(file, offset, block, next) }
 }
 
 // No token goes on past the end of its line.
@@ -164,7 +154,6 @@ proof fn same_token(file: [u8], offset: Int, block: [u8], at: Int) {
   claim spelling_at(file, offset + at) == spelling_at(block, at)
   claim next_token(file, offset + at) == in_file(file, offset, block, next_token(block, at))
 
-  same_word(file, offset, block, at + 1)
   same_string(file, offset, block, at + 1, false)
   same_character(file, offset, block, at + 1)
   same_gap(file, offset, block, token_end(block, at), false)
@@ -181,16 +170,6 @@ proof fn same_gap(file: [u8], offset: Int, block: [u8], at: Int, is_comment: Boo
     same_gap(file, offset, block, at + 1, true)
     same_gap(file, offset, block, at + 1, false)
   }
-}
-
-proof fn same_word(file: [u8], offset: Int, block: [u8], at: Int) {
-  require has_lines(file, offset, block), 0 <= at <= block.size
-  decreases block.size - at
-
-  claim file.skip(offset + at, lexer.word_characters)
-    == offset + block.skip(at, lexer.word_characters)
-
-  if at < block.size { same_word(file, offset, block, at + 1) }
 }
 
 proof fn same_string(file: [u8], offset: Int, block: [u8], at: Int, is_escaped: Bool) {

@@ -296,7 +296,6 @@ fn Translator.spell_out(edit self, place: Place, derivation: Derivation) -> Expr
       if route.size > nesting_limit { fail place.too_deep() }
       var record = Expr(place, :name(@names.name_for(:parameter(route[0]))))
       for at in 1..route.size {
-        invariant extends(@names.chosen, old @names.chosen)
         invariant every later: Chosen {
           if extends(later, @names.chosen) { is_given(record, route[at - 1], @givens, later) }
         }

@@ -13,13 +13,17 @@
    its caller was given.
 2. A call that can't get one is rejected, and I'm told a requirement that really is missing.
 3. Two implementations that could apply to the same type are refused, and two that couldn't aren't.
-4. Reordering my declarations changes neither the compiled program nor what it prints.
+4. Reordering my declarations changes neither the compiled program, nor what it prints, nor why it's
+   rejected.
 5. The compiled program has no overloading left, is well typed, and computes what my source means.
 6. The search for an implementation always ends.
+7. Each record that's passed is explained, by steps that are true and that lead to that record.
 
 ## Other rules
 - Only the first error is reported. Declarations are checked in the order of their texts, and not of
   the file.
+- A declaration that leaves a brace open takes in the functions after it, and one that doesn't begin
+  with its keyword joins the one before. So the syntax error for those can depend on the order.
 - The output has data types, then interfaces' records, then impls' builders, then functions. The
   source's comments and layout are dropped.
 - A name that the compiler adds gets a suffix, such as `_2`, if the source has that word anywhere.

@@ -179,7 +179,7 @@ fn Author.definition(edit self, name: Str, sorts: [Sort], returns: Sort, depth: 
   Definition { name, parameters, returns, body }
 }
 
-// A Text that depends on the term's value.
+// A Text that depends on the term's value, as far as the body can look into it.
 fn Author.shown(edit self, term: Term, sort: Sort) -> Term {
   if @has(Need { interface: "Show", sort }) and (sort.is_variable() or @rng.chance(0.5)) {
     return call(method_at("show", sort), [term])
@@ -201,7 +201,8 @@ fn Author.shown(edit self, term: Term, sort: Sort) -> Term {
     )
     "fn" if sort.parameters().all(each => @can_make(each)) =>
       @shown(call(term, sort.parameters().map(each => @term(each, true, 0))), sort.returns())
-    else => :string("?")
+    // The term is kept though it can't be shown, since it may hold the mistake or a failure.
+    else => :let_in("_", subject, Frozen.of(Term.string("?")))
   }
 }
 

@@ -105,3 +105,22 @@ test "an error is reported at the same word, wherever its declaration is moved" 
       == CommandResult { exit_code: 1, stderr }
   })
 }
+
+test "a brace that's left open is reported there, wherever its declaration is moved"
+    with scenarios {
+  with_tool(() => {
+    for (broken, column) in [
+      (`record R { x: Int`, 10),
+      (`record R { x:`, 10),
+      (`fn f() -> Int = match True { _ => 1`, 28),
+      (`interface A[a] { fn f(x: a) -> Int`, 16),
+      (`impl A[Int] { fn f(x: Int) -> Int = x`, 13),
+      (`impl A[Int] { fn f() -> Int = match True { _ => 1 fn g() -> Int = 2 }`, 42),
+    ] {
+      for (input, line) in [("{broken}\n{hello}", 1), ("{hello}{broken}", 3)] {
+        stderr = "-:{line}:{column}: error: this `\{` isn't closed\n"
+        expect run_command("compile -", input) == CommandResult { exit_code: 1, stderr }
+      }
+    }
+  })
+}

@@ -224,3 +224,46 @@ test "the output has data types, then interfaces' records, then builders, then f
   expect declarations_of(compiled.text)
     == ["type Z = Z", `record A[a] {}`, `fn a_Z() -> A[Z] = A {}`, `fn main() -> Text = ""`]
 }
+
+// Why a file of these lines is rejected, with the line's text in place of its number.
+fn verdict(lines: [Text]) -> Text {
+  file = lines.join("\n")
+  _ = compile_file(file) catch problem {
+    place = problem.place else return problem.message
+    position = source.locate(file, place)
+    return "{problem.message}, at column {position.column} of {lines[position.line - 1]}"
+  }
+
+  "accepted"
+}
+
+// Cuts the words short, or drops, adds or replaces one. The first two are kept, so that they still
+// begin a declaration.
+fn damaged(edit rng: random.Rng, words: [Text]) -> List<Text> {
+  at = 2 + rng.below(words.size - 2)
+  other = copy (words + ["\{", "}", "\""])[rng.below(words.size + 3)]
+  words[..at] + match rng.below(4) {
+    0 => List<Text>()
+    1 => copy words[at + 1..]
+    2 => [other] + words[at..]
+    else => [other] + words[at + 1..]
+  }
+}
+
+// The proof about reordering leaves out a declaration that doesn't close its braces.
+test "a damaged declaration gets the same error at the same word, wherever it is" (seed: u64) {
+  set_time_limit(120s)
+  var rng = random.new(seed)
+  declarations = declarations_of(shapes.utf8_lossy())
+    .map(text => { lexer.tokenize(text).map(token => token.spelling) })
+
+  for _ in 0..10 {
+    var lines = declarations.map(words => words.join(" "))
+    victim = rng.below(lines.size)
+    _ = lines.remove(victim)
+    lines.push(damaged(edit rng, declarations[victim]).join(" "))
+    when_last = verdict(lines)
+    rng.shuffle(edit lines)
+    expect verdict(lines) == when_last
+  }
+}

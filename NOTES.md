@@ -7,6 +7,12 @@
   program, so it holds for both.
 - **May a more specific implementation win over a general one?** The spec refuses any two that could
   apply to the same type, so no. Their own `where` clauses aren't considered either.
+- **Does the order have to be ignored even where it's unclear where a declaration ends?** Line breaks
+  mean nothing, so a declaration that leaves a brace open takes in the functions after it, and text
+  that doesn't begin with a keyword joins what's before it. A lone missing `}` is reported in the
+  same way in any order. But with a second syntax error, the order can decide which is reported, and
+  a misspelled keyword is worded differently at the top of the file. The alternative is to make a
+  declaration begin in the first column, which would refuse some files that compile today.
 
 ## Rules that must always hold
 1. Every overloaded call gets the one implementation that applies to its type, or the record that
@@ -14,7 +20,7 @@
 2. A call that can't get one is rejected, and I'm told a requirement that really is missing.
 3. Two implementations that could apply to the same type are refused, and two that couldn't aren't.
 4. Reordering my declarations changes neither the compiled program, nor what it prints, nor why it's
-   rejected.
+   rejected, apart from the syntax errors above.
 5. The compiled program has no overloading left, is well typed, and computes what my source means.
 6. The search for an implementation always ends.
 7. Each record that's passed is explained, by steps that are true and that lead to that record.
@@ -22,8 +28,7 @@
 ## Other rules
 - Only the first error is reported. Declarations are checked in the order of their texts, and not of
   the file.
-- A declaration that leaves a brace open takes in the functions after it, and one that doesn't begin
-  with its keyword joins the one before. So the syntax error for those can depend on the order.
+- A missing `}` is reported at the `{` that's left open, unless another mistake comes first.
 - The output has data types, then interfaces' records, then impls' builders, then functions. The
   source's comments and layout are dropped.
 - A name that the compiler adds gets a suffix, such as `_2`, if the source has that word anywhere.

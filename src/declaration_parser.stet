@@ -5,14 +5,50 @@ pub fn parse(declarations: [Text]) -> Program {
   var program = Program {}
   for number, text in declarations {
     var parser = Parser(number, text)
-    parser.declaration_into(edit program) catch TooDeep {} {
-      fail Place { declaration: number, offset: 0 }.too_deep()
+    parser.declaration_into(edit program) catch e {
+      match e {
+        TooDeep(_) => fail Place { declaration: number, offset: 0 }.too_deep()
+        Problem(problem) => fail parser.overrun() else problem
+      }
     }
 
     if parser.at < parser.tokens.size { fail parser.unexpected("the end of the declaration") }
   }
 
   program
+}
+
+// A declaration that lacks a `}` takes in the functions after it, whichever those are. So if the
+// parser has stopped at one that's valid, or at the end, the brace is blamed and not that place.
+fn Parser.overrun(self) -> Problem? {
+  if open_braces(@tokens).is_empty() { return none }
+  if @at < @tokens.size and not @is_in_valid_function() { return none }
+  offset = try open_braces(@tokens[..@at]).last()
+  Place { declaration: @declaration, offset }.problem("this `\{` isn't closed")
+}
+
+// The offsets of those that these tokens don't close. The innermost is last.
+fn open_braces(tokens: [Token]) -> List<Int> {
+  var offsets = List<Int>()
+  for token in tokens {
+    if token.spelling == "\{" { offsets.push(token.offset) }
+    if token.spelling == "}" { _ = offsets.pop() }
+  }
+
+  offsets
+}
+
+// Whether the next token is part of what would read as a function by itself.
+fn Parser.is_in_valid_function(self) -> Bool {
+  for start in reverse 0..=@at {
+    if @tokens[start].spelling == "fn" and @tokens.get(start + 1)?.kind == :lower_name {
+      var alone = Parser { ..self, at: start + 1 }
+      _ = alone.function() catch _ { return false }
+      return alone.at > @at
+    }
+  }
+
+  false
 }
 
 fn Parser.declaration_into(edit self, edit program: Program) {

@@ -2,7 +2,7 @@
 part declaration_parser
 
 import ./lexer { Kind, Token }
-import ./problems { Place, nesting_limit }
+import ./problems { Place, Problem, nesting_limit }
 import ./syntax {
   Arm, Assumption, Binding, Constructor, DataType, Expr, Form, Function, Header, Impl, Interface,
   Operator, Parameter, Program, Signature, Typed, wildcard,
@@ -29,7 +29,7 @@ fn Parser.eat(edit self, spelling: Str) -> Bool {
   true
 }
 
-fn Parser.unexpected(self, wanted: Str) -> problems.Problem {
+fn Parser.unexpected(self, wanted: Str) -> Problem {
   @place().problem(match @tokens.get(@at) {
     none => "expected {wanted}, but the declaration ends here"
     some(Token { kind: :invalid(reason), .. }) => reason

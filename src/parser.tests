@@ -1,5 +1,4 @@
 import ./printer
-import ./problems { Problem }
 
 fn form_of(text: Str) -> Form { Parser(0, text).expression().form.value }
 
@@ -80,12 +79,24 @@ test "mistakes in declarations" {
     ("fn f() -> Int where Eq[Int] = 1", "expected a type variable, in lower case, but found `Int`"),
     (`interface A[a] extends B[b] {}`, "A[a] can only extend an interface of a, not B[b]"),
     (`impl A[a] {}`, "an impl has to be for a type such as Int or List[a], and not for a variable"),
-    (`impl A[Int] {`, "expected `fn` or `}`, but the declaration ends here"),
+    (`impl A[Int] {`, "this `\{` isn't closed"),
+    (`impl A[Int] { 1`, "expected `fn` or `}`, but found `1`"),
   ] {
     expect declaration_complaint(text) == message
   }
 
   expect parse(["fn f() -> Int = " + "-".repeat(2000)]) fails Problem { is_too_deep: true, .. }
+}
+
+test "a brace isn't blamed for a mistake that comes first, or if it's closed" {
+  for (text, message) in [
+    (`impl A[B] { fn f() -> C = "a }`, "this text has no closing quote on its line"),
+    (`impl A[B] { fn f() -> C = 1 )`, "expected `fn` or `}`, but found `)`"),
+    (`fn f() -> C = match x { _ => 1 )`, "expected `,` or `}`, but found `)`"),
+    (`interface A[a] { fn f() -> a = 1 }`, "expected `fn` or `}`, but found `=`"),
+  ] {
+    expect declaration_complaint(text) == message
+  }
 }
 
 // Each step wraps the expression so far in one more form, on one side or another.

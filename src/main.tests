@@ -124,3 +124,15 @@ test "a brace that's left open is reported there, wherever its declaration is mo
     }
   })
 }
+
+test "a byte order mark takes no column, and only the file's first is skipped" with scenarios {
+  with_tool(() => {
+    for (input, stderr) in [
+      ("\u{feff}fn main() -> Text = 1", "-:1:21: error: expected Text, but found Int\n"),
+      ("\u{feff}\u{feff}{hello}", "-:1:1: error: this character isn't part of the language\n"),
+      ("# one\n\u{feff}{hello}", "-:2:1: error: this character isn't part of the language\n"),
+    ] {
+      expect run_command("compile -", input) == CommandResult { exit_code: 1, stderr }
+    }
+  })
+}

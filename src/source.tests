@@ -22,3 +22,40 @@ test "a place is found wherever its declaration is" {
   expect locate("fn a\nfn b", place) == scan.Position { line: 1, column: 4 }
   expect locate("fn b\n  fn a", place) == scan.Position { line: 2, column: 6 }
 }
+
+// The parser reads each declaration's text again, and its places are found in the file again.
+test "a declaration has the file's own tokens, each at the line and column that an editor shows" (
+  words: List<Word>,
+  has_mark: Bool,
+) {
+  // Without this space, a first word that's a mark would be the file's own.
+  var file: Text = if has_mark { "\u{feff} " } else { " " }
+  var written = List<(Text, scan.Position)>(), line = 1, column = 2
+  for word in words {
+    written.push((word.spelling, scan.Position { line, column }))
+    file.add("{word.spelling}{word.gap}")
+    (line, column) = if word.gap == " " {
+      (line, column + word.spelling.char_count() + 1)
+    } else {
+      (line + 1, 1)
+    }
+  }
+
+  var found = List<(Text, scan.Position)>()
+  for declaration, text in texts(file).sorted() {
+    for token in lexer.tokenize(text) {
+      found.push((token.spelling, locate(file, Place { declaration, offset: token.offset })))
+    }
+  }
+
+  expect found.sorted_by(((_, at)) => (at.line, at.column)) == written
+}
+
+table Word | spelling: Str | gap: Str {
+  keyword  | "type"        | " "
+  function | "fn"          | " "
+  name     | "x"           | "\n"
+  brace    | "\{"          | " # é\r\n"
+  string   | `"é"`         | " "
+  mark     | "\u{feff}"    | " "
+}

@@ -29,12 +29,13 @@ pub table is_long_symbol(first: u8, second: u8) -> Bool {
   _                        | _   => false
 }
 
-pub fn tokenize(text: Str) -> List<Token> {
-  claim offset_of(text, result, 0) == layout.gap_end(text, layout.text_start(text), false)
+pub fn tokenize(text: Str, start: Size = 0) -> List<Token> {
+  require start <= text.size
+  claim offset_of(text, result, 0) == layout.gap_end(text, start, false)
   claim every at in 0..result.size { is_token(text, result[at], offset_of(text, result, at + 1)) }
 
   var tokens = List<Token>()
-  var offset = skip_gap(text, if text.starts_with("\u{feff}") { 3 } else { 0 })
+  var offset = skip_gap(text, start)
   while offset < text.size {
     invariant every at in 0..tokens.size {
       is_token(text, tokens[at], tokens.get(at + 1)?.offset else offset)

@@ -10,7 +10,7 @@ test "the longest symbol is taken" {
 }
 
 test "a mistake is one token, and those after it are still read" {
-  for mistake in ["é", "@", "&", "1x", `"\q"`, "\"\u{1b}\"", "\"open\n"] {
+  for mistake in ["é", "\u{feff}", "@", "&", "1x", `"\q"`, "\"\u{1b}\"", "\"open\n"] {
     expect kinds("{mistake} x") is [:invalid(_), :lower_name]
   }
 }
@@ -35,8 +35,4 @@ test "braces and commas are symbols" {
 test "a text ends at a quote that isn't escaped, or else with its line" {
   expect tokenize(`"\\" "\"#" "\` + "\r\n\"é").map(token => token.spelling)
     == [`"\\"`, `"\"#"`, `"\`, `"é`]
-}
-
-test "a byte order mark is only skipped at the start" {
-  expect kinds("\u{feff}x\u{feff}") is [:lower_name, :invalid(_)]
 }

@@ -10,7 +10,7 @@ pub data Piece { text: Text, start: Size }
 pub fn split(file: Str) -> List<Piece> {
   claim result.map(piece => piece.text) == layout.declarations(file)
 
-  tokens = lexer.tokenize(file)
+  tokens = lexer.tokenize(file, start_of(file))
   var pieces = List<Piece>(), first = 0, open_braces = 0
   for at, token in tokens {
     invariant 0 <= first <= at and offset_of(file, tokens, first) <= offset_of(file, tokens, at)
@@ -34,6 +34,11 @@ pub fn split(file: Str) -> List<Piece> {
   pieces
 }
 
+// A byte order mark at the very start isn't part of the program.
+fn start_of(file: Str) -> Size {
+  if file.starts_with("\u{feff}") { 3 } else { 0 }
+}
+
 // `fn` also starts a method, which is in braces, and a function's value or type, which has no name.
 fn starts_declaration(tokens: [lexer.Token], open_braces: Int) -> Bool {
   match tokens[0].spelling {
@@ -46,5 +51,6 @@ fn starts_declaration(tokens: [lexer.Token], open_braces: Int) -> Bool {
 // The compiler numbers the declarations in the order of their texts.
 pub fn locate(file: Str, place: Place) -> scan.Position {
   pieces = split(file).sorted_by(piece => piece.text[..])
-  scan.position(file, pieces[place.declaration].start + place.offset)
+  start = start_of(file)
+  scan.position(file[start..], pieces[place.declaration].start + place.offset - start)
 }

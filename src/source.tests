@@ -6,6 +6,10 @@ test "a declaration ends where the next begins, and comments between them are dr
   expect texts(" # nothing\n").is_empty()
 }
 
+test "a byte order mark is only skipped at the start" {
+  expect texts("\u{feff}x\u{feff}") == ["x\u{feff}"]
+}
+
 test "methods, function values and words in texts don't start a declaration" {
   for file in ["impl A[B] \{ fn f fn g }", "fn f() -> fn() -> A = fn() => B", `fn f "type"`] {
     expect texts(file) == [file]

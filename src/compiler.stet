@@ -1,7 +1,7 @@
 // The whole compilation, from the declarations' texts to a program without overloading.
 import ./checker
 import ./definitions { Definitions }
-import ./names { Names }
+import ./names { Names, has_words_of }
 import ./parser
 import ./printer
 import ./problems { Problem }
@@ -44,6 +44,11 @@ pub proof fn order_is_ignored(declarations: [Text], reordered: [Text]) {
 }
 
 fn compile_in_order(declarations: [Text]) -> Compiled {
+  // The names that are added have to avoid the words of every declaration, whatever its kind.
+  claim before Translator.new(_, names) {
+    every text in declarations { has_words_of(names.reserved, text) }
+  }
+
   parsed = parser.parse(declarations)
   definitions = Definitions(parsed)
   var translator = Translator(definitions, Names(declarations))

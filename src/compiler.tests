@@ -146,6 +146,19 @@ test "the program's own names never capture the compiler's" {
   expect outcome(`let show = fn(x) => "local" in show(True)`) == "local"
 }
 
+test "an added name avoids the words of every kind of declaration" {
+  declaration = each(
+    "type A[show_Int] = A",
+    `record A { show_Int: Int }`,
+    `interface A[a] { fn show_Int(x: a) -> a }`,
+    `impl Show[Bool] { fn show(show_Int: Bool) -> Text = show(1) }`,
+    "fn f(show_Int: Int) -> Text = show(1)",
+  )
+
+  compiled = compile_file("{library} {declaration} fn main() -> Text = show(1)")
+  expect compiled.text.contains("fn main() -> Text = show_Int_2().show(1)")
+}
+
 test "a call is rejected with the missing requirement" {
   expect outcome("twice([True])")
     == "missing requirement Show[Bool]; twice needs Show[List[Bool]]; impl Show[List[a]] applies, but needs Show[Bool]"

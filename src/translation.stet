@@ -97,7 +97,7 @@ pub spec fn called_use(callee: Expr, setting: Setting) -> Use? {
 }
 
 // A method is read from its record. A function gets its records, and then the arguments of a
-// wrapper in their own order.
+// wrapper in their own order, of which there's one for each of its parameters.
 pub spec fn is_value_of(use: Use, name: Expr, output: Expr, setting: Setting) -> Bool {
   global = setting.globals.get(use.name) else return false
   if global.role == :method {
@@ -109,8 +109,10 @@ pub spec fn is_value_of(use: Use, name: Expr, output: Expr, setting: Setting) ->
 
   :lambda(parameters, body) = output.form else return false
   :call(callee, arguments) = body.form else return false
+  :named(_, parameters_and_result) = global.term else return false
   added = use.requirements.size
   callee == name
+    and parameters.size == parameters_and_result.size - 1
     and arguments.size == added + parameters.size
     and are_records(use, arguments[..added], setting)
     and every at in 0..parameters.size {

@@ -39,6 +39,19 @@ test "a record's parents come from the caller's record, or from their own impls"
   expect outcome("f([7])", loud_list + " fn f(x: a) -> Text where Loud[a] = show(x)") == "7."
 }
 
+test "a record holds each of several parents, and an impl needs them all" {
+  several = `
+    interface A[a] { fn from_a(x: a) -> Text }
+    interface B[a] { fn from_b(x: a) -> Text }
+    interface All[a] extends A[a], Loud[a], B[a] {}
+    impl A[Int] { fn from_a(x: Int) -> Text = "a" }
+    impl All[Int] {}
+    fn f(x: a) -> Text where All[a] = from_a(x) ++ show(x) ++ from_b(x)
+    `
+  expect outcome("f(1)", several + ` impl B[Int] { fn from_b(x: Int) -> Text = "b" }`) == "a1b"
+  expect outcome("f(1)", several) == "missing requirement B[Int]; impl All[Int] needs B[Int]"
+}
+
 test "records are passed in the order of the where clause" {
   expect outcome(
     "f(1, [2])",

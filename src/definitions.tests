@@ -32,6 +32,7 @@ test "a name is declared once" {
 
 test "types have to be well formed" {
   expect complaint(["type A = X(b)"]) == "the type variable b isn't in scope"
+  expect complaint([`record A[a] { x: b }`]) == "the type variable b isn't in scope"
   expect complaint([`record A { x: List[B] }`]) == "there's no type named B"
   expect complaint(["fn f() -> List = Nil"]) == "List takes 1 type, but is given 0"
   expect complaint(["fn f(g: fn(Int[a]) -> a) -> a = 1"]) == "Int takes 0 types, but is given 1"

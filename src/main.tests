@@ -28,6 +28,7 @@ test "a rejected program exits with 1, and the message says where" with scenario
         "-:1:4: error: main has to be declared as `fn main() -> Text`\n",
       ),
       ("", "-: error: the program has no `fn main() -> Text`\n"),
+      (`fn mainly() -> Text = ""`, "-: error: the program has no `fn main() -> Text`\n"),
     ] {
       expect run_command("compile -", input) == CommandResult { exit_code: 1, stderr }
     }

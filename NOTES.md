@@ -13,6 +13,14 @@
   same way in any order. But with a second syntax error, the order can decide which is reported, and
   a misspelled keyword is worded differently at the top of the file. The alternative is to make a
   declaration begin in the first column, which would refuse some files that compile today.
+- **How large a program has to be quick?** The spec gives no sizes, so nothing limits these costs.
+  - Types and records aren't shared, so a short program can take 2^n of time and memory. That
+    happens with a type that doubles in each of n `let`s, with a stack of n diamonds of parents (at
+    run time), and with a type that's n deep if each level needs two records of the next. For that
+    last one, 18 levels print 49 MB. The alternative is to bind each record once with `let`, which
+    makes the output harder to read, or to refuse a derivation above some size.
+  - Time grows with the square of the number of impls, and of one declaration's locals, fields,
+    constructors or methods. 10,000 of any take under a second, and 40,000 impls or locals about 8.
 
 ## Rules that must always hold
 1. Every overloaded call gets the one implementation that applies to its type, or the record that
@@ -36,16 +44,18 @@
   one that's written first.
 - A record that one declaration needs several times for the same function is explained once.
 - No type is chosen by default. A call such as `show([])` is rejected, with `?` for the unknown type,
-  even if there's only one impl that it could mean.
+  even if there's only one impl that it could mean. It's accepted if the unknown type makes no
+  difference, as with an `impl Show[List[a]]` that has no `where` clause.
 - A `let` has one type, and isn't generic. A record's type has to be known, from what's to the left,
   before one of its fields is read.
 - Types and interfaces share one set of names, and functions and methods another. A local may hide
   a function or a method. A match can't have an arm that nothing reaches.
 - Evaluation is strict and from left to right. `/` rounds toward zero. Overflow, division by zero
   and more than 5,000,000 unfinished expressions end a run with an error. Tail calls don't count.
-- A text's escapes are `\n`, `\t`, `\"` and `\\`, and it can't hold other control characters.
+- A text's escapes are `\n`, `\t`, `\"` and `\\`, and it can't hold other control characters, or
+  marks that change the direction of text.
+- A comment runs to the next line feed, so a carriage return alone doesn't end it. A byte order mark
+  is skipped at the very start of a file.
 - An expression or a type may nest 1,000 levels deep, in the source and in the output, so that the
   compiler's stack can't overflow. Each operator in a chain is a level, and so is each parent on a
   route. A list's items and a run of `let`s aren't.
-- Types and records aren't shared. A type that doubles in each of n `let`s costs 2^n to compile, and
-  a stack of n diamonds of parents costs 2^n to build at run time.

@@ -36,7 +36,8 @@
 ## Other rules
 - Only the first error is reported. Declarations are checked in the order of their texts, and not of
   the file.
-- A missing `}` is reported at the `{` that's left open, unless another mistake comes first.
+- A missing `}` is reported at the `{` that's left open, unless a word that can't come there, such as
+  a `)`, is met first.
 - The output has data types, then interfaces' records, then impls' builders, then functions. The
   source's comments and layout are dropped.
 - A name that the compiler adds gets a suffix, such as `_2`, if the source has that word anywhere.

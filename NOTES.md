@@ -1,26 +1,7 @@
 # Notes
 
 ## Open questions about the spec
-- **What is the printed program written in?** The spec only says that it's runnable. It's in the
-  source language, less interfaces, impls and `where`, and the command can run it.
-- **What does "the program prints" mean for a reordering?** It could be the compiler or the compiled
-  program, so it holds for both.
-- **May a more specific implementation win over a general one?** The spec refuses any two that could
-  apply to the same type, so no. Their own `where` clauses aren't considered either.
-- **Does the order have to be ignored even where it's unclear where a declaration ends?** Line breaks
-  mean nothing, so a declaration that leaves a brace open takes in the functions after it, and text
-  that doesn't begin with a keyword joins what's before it. A lone missing `}` is reported in the
-  same way in any order. But with a second syntax error, the order can decide which is reported, and
-  a misspelled keyword is worded differently at the top of the file. The alternative is to make a
-  declaration begin in the first column, which would refuse some files that compile today.
-- **How large a program has to be quick?** The spec gives no sizes, so nothing limits these costs.
-  - Types and records aren't shared, so a short program can take 2^n of time and memory. That
-    happens with a type that doubles in each of n `let`s, with a stack of n diamonds of parents (at
-    run time), and with a type that's n deep if each level needs two records of the next. For that
-    last one, 18 levels print 49 MB. The alternative is to bind each record once with `let`, which
-    makes the output harder to read, or to refuse a derivation above some size.
-  - Time grows with the square of the number of impls, and of one declaration's locals, fields,
-    constructors or methods. 10,000 of any take under a second, and 40,000 impls or locals about 8.
+None. The owner has settled the earlier ones, which are now among the rules and limits below.
 
 ## Rules that must always hold
 1. Every overloaded call gets the one implementation that applies to its type, or the record that
@@ -28,12 +9,18 @@
 2. A call that can't get one is rejected, and I'm told a requirement that really is missing.
 3. Two implementations that could apply to the same type are refused, and two that couldn't aren't.
 4. Reordering my declarations changes neither the compiled program, nor what it prints, nor why it's
-   rejected, apart from the syntax errors above.
+   rejected, apart from the syntax errors under "Limits".
 5. The compiled program has no overloading left, is well typed, and computes what my source means.
 6. The search for an implementation always ends.
 7. Each record that's passed is explained, by steps that are true and that lead to that record.
+8. A derived impl's `where` clause is enough for its fields and parents, asks for nothing that they
+   don't need, and working it out always ends.
+9. A derived impl computes what "Deriving" says, whatever names my program uses.
+10. Every rule for written impls holds for derived ones.
 
 ## Other rules
+- The printed program is in the source language, less interfaces, impls, `where` and `derives`.
+- A more specific impl never wins over a general one. They overlap, whatever their `where` clauses.
 - Only the first error is reported. Declarations are checked in the order of their texts, and not of
   the file.
 - A missing `}` is reported at the `{` that's left open, unless a word that can't come there, such as
@@ -41,6 +28,7 @@
 - The output has data types, then interfaces' records, then impls' builders, then functions. The
   source's comments and layout are dropped.
 - A name that the compiler adds gets a suffix, such as `_2`, if the source has that word anywhere.
+  A derived method's own locals, such as `x` and `y1`, don't need one.
 - Where a `where` clause leads to a record by several routes, the shortest is used, and of those the
   one that's written first.
 - A record that one declaration needs several times for the same function is explained once.
@@ -60,3 +48,39 @@
 - An expression or a type may nest 1,000 levels deep, in the source and in the output, so that the
   compiler's stack can't overflow. Each operator in a chain is a level, and so is each parent on a
   route. A list's items and a run of `let`s aren't.
+
+## Deriving
+- A type or a record may end with `derives` and one or more interfaces, in any order, none twice.
+  Elsewhere `derives` is an ordinary name.
+- The program declares the interface, with any parents and just this method, whatever its variable
+  and parameters are called. Anything else gets "NAME can't be derived", and the reason.
+  - `Eq`: `equal(x: a, y: a) -> Bool`
+  - `Ord`: `less(x: a, y: a) -> Bool`, with that `Eq` among its ancestors
+  - `Show`: `show(x: a) -> Text`
+- Fields go in their declared order, each through its own type's impl.
+  - `equal`: the same constructor, and every pair of fields equal. It stops at the first that isn't.
+  - `less`: a constructor that's declared earlier is less. Within one constructor or a record, it's
+    `less` of the first pair that isn't `equal`. The last pair goes straight to `less`. With no
+    fields it's False.
+  - `show`: `Leaf`, `Node(Leaf, 1, Leaf)`, `Point { x: 1, y: 2 }` and `Unit {}`.
+- The `where` clause has just what the fields and the interface's parents need, less any assumption
+  that another gives through its parents. It's listed by the type's variables, in declared order,
+  and then by interface name.
+- A requirement that can't be met rejects the program, even if nothing uses the impl. The error is at
+  the interface's name after `derives`, and its details name the constructor or the record's field.
+- Derived impls are checked and printed after written ones, in the order of their `derives` list.
+  Each builder's comment begins with a line such as `# Derived: impl Ord[Tree[a]] where Ord[a]`.
+- A type with 1,000 constructors, or a record with 200 fields, derives all three in about a second.
+  A type's number of fields doesn't run into the limit on nesting.
+
+## Limits
+- Line breaks mean nothing, so a declaration that leaves a brace open takes in the functions after
+  it, and text that doesn't begin with a keyword joins what's before it. A lone missing `}` is
+  reported in the same way in any order. But with a second syntax error, the order can decide which
+  is reported, and a misspelled keyword is worded differently at the top of the file.
+- Types and records aren't shared, so a short program can take 2^n of time and memory. That happens
+  with a type that doubles in each of n `let`s, with a stack of n diamonds of parents (at run time),
+  and with a type that's n deep if each level needs two records of the next. For that last one, 18
+  levels print 49 MB.
+- Time grows with the square of the number of impls, and of one declaration's locals, fields,
+  constructors or methods. 10,000 of any take under a second, and 40,000 impls or locals about 8.

@@ -61,10 +61,18 @@ pub fn ImplTable.find(self, requirement: Requirement) -> Header? {
     if applies(header, requirement) { result == header }
   }
 
-  for header in @headers {
+  @headers[try @position_for(requirement)]
+}
+
+// Where that impl is in the table.
+pub fn ImplTable.position_for(self, requirement: Requirement) -> Size? {
+  claim if result is some(at) { at < @headers.size }
+  claim every at in 0..@headers.size { applies(@headers[at], requirement) == (result == at) }
+
+  for at, header in @headers {
     if header.interface == requirement.interface
         and heads.matches(header.head, requirement.subject) {
-      return header
+      return at
     }
   }
 

@@ -1,0 +1,56 @@
+// Works out the `where` clauses of derived impls, from what those impls need.
+import ./givens { Parents }
+import ./heads
+import ./impl_table { ImplTable, Requirement }
+import ./syntax { Assumption, Header }
+
+// The impl at this position in the table needs a record, for a field or for a parent.
+pub data Need { impl: Size, requirement: Requirement }
+
+// There's one for each impl in the table.
+pub type Clauses = List<List<Assumption>>
+
+// Adds to the impls' clauses just what the needs come down to. A need that no impl applies to adds
+// nothing, since no clause could meet it.
+//
+// Impls may need each other, so a clause can grow after it has been used. Each impl therefore
+// remembers the needs that it meets, and passes any new assumption on to them.
+pub fn smallest(impls: ImplTable, needs: [Need]) -> Clauses {
+  headers = impls.headers
+  var clauses: Clauses = headers.map(header => header.assumptions)
+  var met_by = List.filled(headers.size, List<Need>())
+  var pending = copy needs, seen = Set<Need>()
+  while pending.pop() is some(need) {
+    if seen.has(need) { continue }
+    seen.add(need)
+    if need.requirement.subject is :variable(variable) {
+      assumption = Assumption { interface: need.requirement.interface, variable }
+      clauses[need.impl].push(assumption)
+      pending.extend(met_by[need.impl].map(met => met.through(headers[need.impl], assumption)))
+    } else if impls.position_for(need.requirement) is some(at) {
+      met_by[at].push(need)
+      pending.extend(clauses[at].map(assumption => need.through(headers[at], assumption)))
+    }
+  }
+
+  clauses
+}
+
+// What's still needed for one assumption of the impl that meets this need.
+fn Need.through(self, header: Header, assumption: Assumption) -> Need {
+  subject = heads.part_for(header.head, @requirement.subject, assumption.variable)
+    else panic("an impl only assumes things of its head's variables")
+  Need { impl: @impl, requirement: Requirement { interface: assumption.interface, subject } }
+}
+
+// Leaves out what another assumption gives through its parents, and lists the rest in the order of
+// the variables, and then by interface.
+pub fn tidied(clause: [Assumption], variables: [Text], parents: Parents) -> List<Assumption> {
+  direct = clause.flat_map(child => {
+    parents[child.interface].map(interface => Assumption { interface, variable: child.variable })
+  })
+
+  inherited = givens.gather(direct, parents)
+  kept = clause.filter(each => not inherited.has(each)).sorted_by(each => each.interface[..])
+  variables.flat_map(variable => kept.filter(each => each.variable == variable))
+}

@@ -56,6 +56,7 @@ fn compile_in_order(declarations: [Text]) -> Compiled {
     data_types: parsed.data_types
       + parsed.interfaces.map(interface => translator.interface_record(interface)),
     functions: parsed.impls.map(impl => translator.impl_builder(impl))
+      + definitions.derived.map(derived => translator.derived_builder(derived))
       + parsed.functions.map(function => translator.function(function)),
   }
 
@@ -80,7 +81,7 @@ fn check_output(program: Program, texts: [Text]) {
 }
 
 fn check_types(program: Program) {
-  require program.interfaces.is_empty() and program.impls.is_empty()
+  require program.interfaces.is_empty() and program.impls.is_empty() and program.derives.is_empty()
 
   definitions = Definitions(program)
   for function in program.functions { _ = checker.check_function(definitions, function) }

@@ -53,9 +53,9 @@ fn Parser.is_in_valid_function(self) -> Bool {
 
 fn Parser.declaration_into(edit self, edit program: Program) {
   if @eat("type") {
-    program.data_types.push(@variant_type())
+    @data_type_into(edit program, @variant_type())
   } else if @eat("record") {
-    program.data_types.push(@record_type())
+    @data_type_into(edit program, @record_type())
   } else if @eat("interface") {
     program.interfaces.push(@interface())
   } else if @eat("impl") {
@@ -64,6 +64,24 @@ fn Parser.declaration_into(edit self, edit program: Program) {
     program.functions.push(@function())
   } else {
     fail @unexpected("`type`, `record`, `interface`, `impl` or `fn`")
+  }
+}
+
+// Adds a type that's just been read, and any `derives` after it. That's only a keyword here.
+fn Parser.data_type_into(edit self, edit program: Program, declared: DataType) {
+  program.data_types.push(declared)
+  if not @eat("derives") { return }
+  var listed = Set<Text>()
+  loop {
+    place = @place()
+    interface = @upper_name("an interface's name")
+    if listed.has(interface) {
+      fail place.problem("the interface {interface} appears twice")
+    }
+
+    listed.add(interface)
+    program.derives.push(Derive { place, interface, type_name: declared.name })
+    if not @eat(",") { return }
   }
 }
 

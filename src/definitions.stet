@@ -1,12 +1,16 @@
 // The names that a program declares, and the checks that its declarations are well formed.
-part interface_rules
+part interface_rules, derive_rules
 
 import graph
 import ./builtins { Builtin }
+import ./clauses { Need }
+import ./deriving { Derivable, Derived }
 import ./givens { Parents }
 import ./impl_table { ImplTable }
 import ./problems { Place }
-import ./syntax { Assumption, Constructor, DataType, Impl, Interface, Program, Signature }
+import ./syntax {
+  Assumption, Constructor, DataType, Derive, Header, Impl, Interface, Program, Signature,
+}
 import ./types { Type }
 
 // A function, a method or a constructor. Each use chooses its own types for the variables in
@@ -21,6 +25,7 @@ pub type Definitions {
   pub readonly interfaces: Map<Text, Interface> = Map(),
   pub readonly parents: Parents = Map(),
   pub readonly impls: ImplTable = ImplTable(),
+  pub readonly derived: List<Derived> = [],
 }
 
 pub fn Definitions.new(program: Program) -> Definitions {
@@ -45,6 +50,7 @@ pub fn Definitions.new(program: Program) -> Definitions {
   for interface in program.interfaces { definitions.add_interface(interface) }
   definitions.refuse_parent_cycles()
   for impl in program.impls { definitions.add_impl(impl) }
+  definitions.add_derived(program.derives)
   for function in program.functions {
     definitions.add_function(function.signature, :function, function.signature.assumptions)
   }

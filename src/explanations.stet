@@ -2,6 +2,7 @@
 import ./givens { Givens }
 import ./problems { Place, Problem }
 import ./resolver { Derivation, Gap }
+import ./syntax { Header }
 
 // `user` is what needs the record, such as the function that's called, and `record` is its code.
 pub fn derivation(user: Str, record: Str, derived: Derivation, at_hand: Givens) -> Text {
@@ -33,6 +34,15 @@ fn add_steps(edit text: Text, derived: Derivation, at_hand: Givens, depth: Int) 
 }
 
 fn add_step(edit text: Text, depth: Int, step: Str) { text.add("\n{"  ".repeat(depth)}{step}") }
+
+pub fn derived_impl(header: Header) -> Text {
+  clause = header.assumptions.map(assumption => assumption.text()).join(", ")
+  if clause.is_empty() {
+    "Derived: {header.text()}"
+  } else {
+    "Derived: {header.text()} where {clause}"
+  }
+}
 
 pub fn rejection(place: Place, user: Str, gap: Gap) -> Problem {
   var details: List<Text> = ["{user} needs {gap.requirement.text()}"]

@@ -1,6 +1,6 @@
 // The headers of a program's impls, no two of which overlap.
 import ./heads { fits }
-import ./syntax { Header }
+import ./syntax { Assumption, Header }
 import ./types { Type }
 
 // What an overloaded call needs, such as `Show[List[Int]]`.
@@ -52,6 +52,11 @@ pub fn ImplTable.add(edit self, header: Header) -> Overlap? {
 
   @headers.push(header)
   none
+}
+
+// Gives an impl the `where` clause that's been worked out for it.
+pub fn ImplTable.set_assumptions(edit self, at: Size, take assumptions: List<Assumption>) {
+  @headers[at].assumptions = assumptions
 }
 
 // Returns the one impl that applies, or none if none does.

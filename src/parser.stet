@@ -4,8 +4,8 @@ part declaration_parser
 import ./lexer { Kind, Token }
 import ./problems { Place, Problem, nesting_limit }
 import ./syntax {
-  Arm, Assumption, Binding, Constructor, DataType, Expr, Form, Function, Header, Impl, Interface,
-  Operator, Parameter, Program, Signature, Typed, wildcard,
+  Arm, Assumption, Binding, Constructor, DataType, Derive, Expr, Form, Function, Header, Impl,
+  Interface, Operator, Parameter, Program, Signature, Typed, wildcard,
 }
 import ./types { Type }
 

@@ -88,6 +88,30 @@ test "mistakes in declarations" {
   expect parse(["fn f() -> Int = " + "-".repeat(2000)]) fails Problem { is_too_deep: true, .. }
 }
 
+test "a type or a record may end with what it derives" {
+  expect parse([
+    "type A = B(Int) | C derives Show, Eq",
+    `record R { derives: derives } derives Ord`,
+  ]).derives
+    == [
+      Derive { place: Place { declaration: 0, offset: 28 }, interface: "Show", type_name: "A" },
+      Derive { place: Place { declaration: 0, offset: 34 }, interface: "Eq", type_name: "A" },
+      Derive { place: Place { declaration: 1, offset: 38 }, interface: "Ord", type_name: "R" },
+    ]
+
+  no_name = "expected an interface's name, with a capital, but the declaration ends here"
+  for (text, message) in [
+    ("fn derives(derives: derives) -> derives = derives", "accepted"),
+    ("type A = B derives", no_name),
+    ("type A = B derives Eq,", no_name),
+    ("type A = B derives Eq, Ord, Eq", "the interface Eq appears twice"),
+    ("type A = B derives Eq Ord", "expected the end of the declaration, but found `Ord`"),
+    (`interface A[a] {} derives Eq`, "expected the end of the declaration, but found `derives`"),
+  ] {
+    expect declaration_complaint(text) == message
+  }
+}
+
 test "a brace isn't blamed for a mistake that comes first, or if it's closed" {
   for (text, message) in [
     (`impl A[B] { fn f() -> C = "a }`, "this text has no closing quote on its line"),

@@ -1,8 +1,9 @@
 // Why a program is rejected, and where.
 
 // A position in the program. It's relative to one declaration, so that nothing in the compiler
-// depends on where in the file that declaration was written.
-pub data Place { declaration: Int, offset: Int }
+// depends on where in the file that declaration was written. The calls in a derived impl are
+// all at one word of the source, so `serial` tells them apart.
+pub data Place { declaration: Int, offset: Int, serial: Int = 0 }
 
 // The details are further lines, which explain the message.
 pub data Problem {

@@ -84,10 +84,14 @@ pub data Header { interface: Text, head: Type, assumptions: List<Assumption> }
 
 pub data Impl { place: Place, header: Header, methods: List<Function> }
 
+// One of the interfaces after a type's `derives`. The place is that of the interface's name.
+pub data Derive { place: Place, interface: Text, type_name: Text }
+
 pub data Program {
   data_types: List<DataType> = [],
   interfaces: List<Interface> = [],
   impls: List<Impl> = [],
+  derives: List<Derive> = [],
   functions: List<Function> = [],
 }
 

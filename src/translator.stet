@@ -2,6 +2,7 @@
 // record, and each assumption in a `where` clause a parameter that takes one.
 import ./checker { Use }
 import ./definitions { Definitions }
+import ./deriving { Demand, Derived }
 import ./explanations
 import ./givens { Givens }
 import ./impl_table { Requirement }
@@ -90,6 +91,21 @@ pub fn Translator.impl_builder(edit self, impl: Impl) -> Function {
     body: Expr(place, :record(header.interface, fields)),
     comments: @comments.keys(),
   }
+}
+
+pub fn Translator.derived_builder(edit self, derived: Derived) -> Function {
+  Impl { place, header, .. } = derived.impl
+
+  // Translating the method would find the same gaps, but couldn't say which field has one.
+  at_hand = givens.gather(header.assumptions, @definitions.parents)
+  for Demand { user, requirement } in derived.demands {
+    if resolver.resolve(@definitions.impls, at_hand, requirement) is :missing(gap) {
+      fail explanations.rejection(place, user, gap)
+    }
+  }
+
+  builder = @impl_builder(derived.impl)
+  Function { ..builder, comments: [explanations.derived_impl(header)] + builder.comments }
 }
 
 // Starts on a declaration, and returns the parameters that take its records.

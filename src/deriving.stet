@@ -1,0 +1,144 @@
+// Writes the impls that `derives` asks for, as trees that are then compiled like any other.
+//
+// A method's locals are x, y and names such as x1. They can't hide a method that it calls, and
+// have no underscore, so they can't hide a name that's added later either.
+import ./impl_table { Requirement }
+import ./problems { Place }
+import ./syntax {
+  Arm, Constructor, DataType, Expr, Function, Header, Impl, Interface, Operator, Shape, Signature,
+  Typed,
+}
+import ./types { Type }
+
+pub table Derivable | interface: Str | method: Str | parameters: List<Text> | returns: Str {
+  printing          | "Show"         | "show"      | ["x"]                  | "Text"
+}
+
+// `user` is what needs the record, for messages.
+pub data Demand { user: Text, requirement: Requirement }
+
+// The demands are every record that the impl needs, for its parents and for its method.
+pub data Derived { impl: Impl, demands: List<Demand> }
+
+// Whether the interface has this method and no other.
+pub fn Derivable.describes(self, interface: Interface) -> Bool {
+  interface.methods is [only]
+    and only.name == @method
+    and only.term() == @signature(interface.place, :variable(interface.variable)).term()
+}
+
+pub fn Derivable.wanted(self) -> Text {
+  "the method `{@method}({@parameters.map(name => "{name}: a").join(", ")}) -> {@returns}`"
+}
+
+fn Derivable.signature(self, place: Place, subject: Type) -> Signature {
+  parameters = @parameters.map(name => Typed { name, term: subject })
+  Signature { place, name: @method, parameters, returns: types.plain(@returns) }
+}
+
+// The impl has no `where` clause yet, since that depends on the other impls.
+pub fn derive(place: Place, derivable: Derivable, declared: DataType, parents: [Text]) -> Derived {
+  head = declared.term()
+  header = Header { interface: derivable.interface, head, assumptions: [] }
+  var writer = Writer { place }
+  for interface in parents {
+    writer.demand(header.text(), Requirement { interface, subject: copy head })
+  }
+
+  body = match derivable {
+    :printing => writer.show(declared)
+  }
+
+  method = Function { signature: derivable.signature(place, head), body }
+  Derived { impl: Impl { place, header, methods: [method] }, demands: writer.demands }
+}
+
+// A field, with the code that gets it from x and from y.
+type Field { description: Text, term: Type, of_x: Expr, of_y: Expr }
+
+type Writer { place: Place, demands: List<Demand> = [] }
+
+fn Writer.show(edit self, declared: DataType) -> Expr {
+  match declared.shape {
+    :cases(cases) => @matching("x", cases.map(case => @arm("x", case, @show_case(case))))
+    :fields([]) => @string("{declared.name} \{}")
+    :fields(fields) => {
+      var pieces = List<Expr>()
+      for at, field in @record_fields(declared.name, fields) {
+        opening = if at == 0 { "{declared.name} \{" } else { "," }
+        pieces.extend([@string("{opening} {fields[at].name}: "), @call(:printing, field)])
+      }
+
+      @chain(:join, pieces + [@string(" }")])
+    }
+  }
+}
+
+fn Writer.show_case(edit self, case: Constructor) -> Expr {
+  if case.fields.is_empty() { return @string(case.name) }
+  var pieces = List<Expr>()
+  for at, field in @case_fields(case) {
+    pieces.extend([@string(if at == 0 { "{case.name}(" } else { ", " }), @call(:printing, field)])
+  }
+
+  @chain(:join, pieces + [@string(")")])
+}
+
+// Calls a method on a field. Every call is written here, so the demands are just what's called.
+fn Writer.call(edit self, derivable: Derivable, field: Field) -> Expr {
+  @demand(field.description, Requirement { interface: derivable.interface, subject: field.term })
+  method = Expr(Place { ..@place, serial: @demands.size }, :name(derivable.method))
+  Expr(@place, :call(method, [field.of_x, field.of_y][..derivable.parameters.size]))
+}
+
+fn Writer.demand(edit self, user: Str, requirement: Requirement) {
+  @demands.push(Demand { user, requirement })
+}
+
+fn Writer.record_fields(self, record: Str, fields: [Typed]) -> List<Field> {
+  fields.map(field => Field {
+    description: "the field {field.name} of {record}",
+    term: field.term,
+    of_x: Expr(@place, :field(@name("x"), field.name)),
+    of_y: Expr(@place, :field(@name("y"), field.name)),
+  })
+}
+
+// The code is for use inside this constructor's arms.
+fn Writer.case_fields(self, case: Constructor) -> List<Field> {
+  List.filled_by(case.fields.size, at => Field {
+    description: "field {at + 1} of the constructor {case.name}",
+    term: case.fields[at],
+    of_x: @name(local("x", at)),
+    of_y: @name(local("y", at)),
+  })
+}
+
+fn local(subject: Str, position: Int) -> Text { "{subject}{position + 1}" }
+
+fn Writer.arm(self, subject: Str, case: Constructor, body: Expr) -> Arm {
+  names = List.filled_by(case.fields.size, at => local(subject, at))
+  Arm { place: @place, constructor: case.name, names, body }
+}
+
+fn Writer.matching(self, subject: Str, arms: [Arm]) -> Expr {
+  Expr(@place, :matching(@name(subject), arms))
+}
+
+// Each step of a chain is a level of nesting, which is limited. So a longer one is cut in halves.
+const longest_chain = 32
+
+// The operator has to be associative.
+fn Writer.chain(self, operator: Operator, operands: [Expr]) -> Expr {
+  require not operands.is_empty()
+
+  if operands is [only] { return only }
+  cut = if operands.size <= longest_chain { operands.size - 1 } else { operands.size / 2 }
+  Expr(
+    @place,
+    :binary(operator, @chain(operator, operands[..cut]), @chain(operator, operands[cut..])),
+  )
+}
+
+fn Writer.name(self, name: Str) -> Expr { Expr(@place, :name(name)) }
+fn Writer.string(self, text: Str) -> Expr { Expr(@place, :string(text)) }

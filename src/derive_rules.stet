@@ -28,7 +28,7 @@ fn Definitions.add_derived(edit self, derives: [Derive]) {
 fn Definitions.derivable(self, place: Place, name: Str) -> Derivable {
   interface = @interface(place, name)
   derivable = Derivable.all.first_where(each => each.interface == name)
-    else fail place.problem("{name} can't be derived, since only Show can")
+    else fail place.problem("{name} can't be derived, since only Eq and Show can")
   if not derivable.describes(interface) {
     fail place.problem("{name} can't be derived, since it has to have just {derivable.wanted()}")
   }

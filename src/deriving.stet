@@ -5,12 +5,13 @@
 import ./impl_table { Requirement }
 import ./problems { Place }
 import ./syntax {
-  Arm, Constructor, DataType, Expr, Function, Header, Impl, Interface, Operator, Shape, Signature,
-  Typed,
+  Arm, Constructor, DataType, Expr, Function, Header, Impl, Interface, Operator, Signature, Typed,
+  wildcard,
 }
 import ./types { Type }
 
 pub table Derivable | interface: Str | method: Str | parameters: List<Text> | returns: Str {
+  equality          | "Eq"           | "equal"     | ["x", "y"]             | "Bool"
   printing          | "Show"         | "show"      | ["x"]                  | "Text"
 }
 
@@ -46,6 +47,7 @@ pub fn derive(place: Place, derivable: Derivable, declared: DataType, parents: [
   }
 
   body = match derivable {
+    :equality => writer.equal(declared)
     :printing => writer.show(declared)
   }
 
@@ -57,6 +59,37 @@ pub fn derive(place: Place, derivable: Derivable, declared: DataType, parents: [
 type Field { description: Text, term: Type, of_x: Expr, of_y: Expr }
 
 type Writer { place: Place, demands: List<Demand> = [] }
+
+fn Writer.equal(edit self, declared: DataType) -> Expr {
+  match declared.shape {
+    :fields(fields) => @all_equal(@record_fields(declared.name, fields))
+    :cases(cases) => @matching("x", cases.map(case => {
+      if_same = @all_equal(@case_fields(case))
+      @arm("x", case, @match_y(cases, case, if_same, @name("False")))
+    }))
+  }
+}
+
+fn Writer.all_equal(edit self, fields: [Field]) -> Expr {
+  if fields.is_empty() { return @name("True") }
+  @chain(:both, fields.map(field => @call(:equality, field)))
+}
+
+// Tests whether y is this one of the type's cases. A match can't have an arm that nothing reaches.
+fn Writer.match_y(
+  self,
+  cases: [Constructor],
+  case: Constructor,
+  if_same: Expr,
+  otherwise: Expr,
+) -> Expr {
+  var arms: List<Arm> = [@arm("y", case, if_same)]
+  if cases.size > 1 {
+    arms.push(Arm { place: @place, constructor: wildcard, names: [], body: otherwise })
+  }
+
+  @matching("y", arms)
+}
 
 fn Writer.show(edit self, declared: DataType) -> Expr {
   match declared.shape {

@@ -111,3 +111,68 @@ test "an interface is only derived if it has just the method that's expected" {
   expect verdict("type T = T derives Show", "") == "1:20: there's no interface named Show"
   expect verdict("type T = T derives Hash", "") == "1:20: there's no interface named Hash"
 }
+
+const eq_library = `
+  interface Eq[a] { fn equal(x: a, y: a) -> Bool }
+  interface Ord[a] extends Eq[a] { fn less(x: a, y: a) -> Bool }
+  impl Eq[Int] { fn equal(x: Int, y: Int) -> Bool = x == y }
+  impl Ord[Int] { fn less(x: Int, y: Int) -> Bool = x < y }
+  fn yes(b: Bool) -> Text = if b then "y" else "n"
+  `
+
+// A letter for each of the Bools: y if it's True, and otherwise n.
+fn answers(declarations: Str, questions: [Text]) -> Text {
+  body = questions.map(question => "yes({question})").join(" ++ ")
+  outcome("{declarations}\n{eq_library}\nfn main() -> Text = {body}")
+}
+
+test "values are equal if they have the same constructor and equal fields" {
+  declarations = `
+    type Shape = Square(Int) | Dot | Box(Int, Int) | Circle(Int) derives Eq
+    record Point { y: Int, x: Int } derives Eq
+    type One = One derives Eq
+    record Unit {} derives Eq
+    `
+  expect answers(declarations, [
+    "equal(Box(1, 2), Box(1, 2))",
+    "equal(Dot, Dot)",
+    "equal(One, One)",
+    `equal(Unit {}, Unit {})`,
+    `equal(Point { x: 1, y: 2 }, Point { y: 2, x: 1 })`,
+  ]) == "yyyyy"
+  expect answers(declarations, [
+    "equal(Box(1, 2), Box(2, 1))",
+    "equal(Box(1, 2), Box(1, 3))",
+    "equal(Dot, Square(0))",
+    "equal(Circle(0), Square(0))",
+    `equal(Point { x: 1, y: 2 }, Point { x: 1, y: 1 })`,
+  ]) == "nnnnn"
+}
+
+test "a field needs what its own impl assumes, however far away that is" {
+  declarations = `
+    type Set[a] = One(a)
+    impl Eq[Set[a]] where Ord[a] { fn equal(s: Set[a], t: Set[a]) -> Bool = match s { One(x) => match t { One(y) => !less(x, y) && !less(y, x) } } }
+    type Outer[a] = Outer(Inner[a]) derives Eq
+    type Inner[a] = Again(Outer[a]) | Inner(Set[a]) derives Eq
+    type Both[z, a] = Both(a, Outer[a], z) derives Eq
+    `
+  expect derived_headers(declarations, eq_library) == [
+    "Eq[Both[z, a]] where Eq[z], Ord[a]",
+    "Eq[Inner[a]] where Ord[a]",
+    "Eq[Outer[a]] where Ord[a]",
+  ]
+
+  same = "fn same(x: Outer[a]) -> Bool where Eq[a] = equal(x, x)\n{declarations}"
+  expect answers(same, ["same(Outer(Inner(One(1))))"])
+    .starts_with("1:44: missing requirement Ord[a]; ")
+  expect answers(same.replace("where Eq", "where Ord"), ["same(Outer(Inner(One(1))))"]) == "y"
+}
+
+test "equality isn't derived for a function, or with a second method" {
+  expect verdict(`record Button { width: Int, press: fn(Int) -> Int } derives Eq`, eq_library)
+    == "1:61: missing requirement Eq[fn(Int) -> Int]; the field press of Button needs Eq[fn(Int) -> Int]"
+  two_methods = `interface Eq[a] { fn equal(x: a, y: a) -> Bool fn differs(x: a, y: a) -> Bool }`
+  expect verdict("type Color = Red | Green derives Eq", two_methods)
+    == "1:34: Eq can't be derived, since it has to have just the method `equal(x: a, y: a) -> Bool`"
+}

@@ -28,10 +28,24 @@ fn Definitions.add_derived(edit self, derives: [Derive]) {
 fn Definitions.derivable(self, place: Place, name: Str) -> Derivable {
   interface = @interface(place, name)
   derivable = Derivable.all.first_where(each => each.interface == name)
-    else fail place.problem("{name} can't be derived, since only Eq and Show can")
+    else fail place.problem("{name} can't be derived, since only Eq, Ord and Show can")
   if not derivable.describes(interface) {
     fail place.problem("{name} can't be derived, since it has to have just {derivable.wanted()}")
   }
 
+  if derivable == :order { @check_extends_equality(place, interface) }
   derivable
+}
+
+// A derived `less` calls `equal`.
+fn Definitions.check_extends_equality(self, place: Place, order: Interface) {
+  equality = Derivable.equality
+  own = Assumption { interface: order.name, variable: order.variable }
+  if not givens.gather([own], @parents).has(Assumption { ..own, interface: equality.interface }) {
+    fail place.problem("Ord can't be derived, since Eq isn't among its ancestors")
+  }
+
+  if not equality.describes(@interfaces[equality.interface]) {
+    fail place.problem("Ord can't be derived, since Eq has to have just {equality.wanted()}")
+  }
 }

@@ -1,17 +1,18 @@
 // Writes the impls that `derives` asks for, as trees that are then compiled like any other.
 //
-// A method's locals are x, y and names such as x1. They can't hide a method that it calls, and
-// have no underscore, so they can't hide a name that's added later either.
+// A method's locals are x, y, rank and names such as x1. They can't hide a method that it calls,
+// and have no underscore, so they can't hide a name that's added later either.
 import ./impl_table { Requirement }
 import ./problems { Place }
 import ./syntax {
-  Arm, Constructor, DataType, Expr, Function, Header, Impl, Interface, Operator, Signature, Typed,
-  wildcard,
+  Arm, Binding, Constructor, DataType, Expr, Function, Header, Impl, Interface, Operator, Signature,
+  Typed, wildcard,
 }
 import ./types { Type }
 
 pub table Derivable | interface: Str | method: Str | parameters: List<Text> | returns: Str {
   equality          | "Eq"           | "equal"     | ["x", "y"]             | "Bool"
+  order             | "Ord"          | "less"      | ["x", "y"]             | "Bool"
   printing          | "Show"         | "show"      | ["x"]                  | "Text"
 }
 
@@ -48,6 +49,7 @@ pub fn derive(place: Place, derivable: Derivable, declared: DataType, parents: [
 
   body = match derivable {
     :equality => writer.equal(declared)
+    :order => writer.less(declared)
     :printing => writer.show(declared)
   }
 
@@ -73,6 +75,41 @@ fn Writer.equal(edit self, declared: DataType) -> Expr {
 fn Writer.all_equal(edit self, fields: [Field]) -> Expr {
   if fields.is_empty() { return @name("True") }
   @chain(:both, fields.map(field => @call(:equality, field)))
+}
+
+fn Writer.less(edit self, declared: DataType) -> Expr {
+  match declared.shape {
+    :fields(fields) => @first_is_less(@record_fields(declared.name, fields))
+    :cases(cases) => @case_is_less(cases)
+  }
+}
+
+// Different constructors are compared by their positions, since an arm for each pair would be huge.
+fn Writer.case_is_less(edit self, cases: [Constructor]) -> Expr {
+  var ranks = List<Arm>(), arms = List<Arm>()
+  for at, case in cases {
+    rank = Expr(@place, :number(at))
+    ranks.push(@arm("y", case, rank))
+    is_earlier = Expr(@place, :binary(:less, rank, @name("rank")))
+    if_same = @first_is_less(@case_fields(case))
+    arms.push(@arm("x", case, @match_y(cases, case, if_same, is_earlier)))
+  }
+
+  body = @matching("x", arms)
+  if cases.size == 1 { return body }
+  Expr(@place, :let_in([Binding { name: "rank", value: @matching("y", ranks) }], body))
+}
+
+// The first pair that isn't equal decides, or else the last. Usually `front` is a single field. If
+// it's a half with some pair that isn't equal, the same rule finds the first of them.
+fn Writer.first_is_less(edit self, fields: [Field]) -> Expr {
+  if fields.is_empty() { return @name("False") }
+  if fields is [last] { return @call(:order, last) }
+  cut = if fields.size <= longest_chain { 1 } else { fields.size / 2 }
+  (front, back) = (fields[..cut], fields[cut..])
+  by_front = @first_is_less(front)
+  front_differs = Expr(@place, :inverted(@all_equal(front)))
+  Expr(@place, :if_else(front_differs, by_front, @first_is_less(back)))
 }
 
 // Tests whether y is this one of the type's cases. A match can't have an arm that nothing reaches.

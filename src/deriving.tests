@@ -107,7 +107,7 @@ test "an interface is only derived if it has just the method that's expected" {
   }
 
   expect verdict("type T = T derives Print", `interface Print[a] { fn show(x: a) -> Text }`)
-    .starts_with("1:20: Print can't be derived, since only ")
+    == "1:20: Print can't be derived, since only Eq, Ord and Show can"
   expect verdict("type T = T derives Show", "") == "1:20: there's no interface named Show"
   expect verdict("type T = T derives Hash", "") == "1:20: there's no interface named Hash"
 }
@@ -175,4 +175,78 @@ test "equality isn't derived for a function, or with a second method" {
   two_methods = `interface Eq[a] { fn equal(x: a, y: a) -> Bool fn differs(x: a, y: a) -> Bool }`
   expect verdict("type Color = Red | Green derives Eq", two_methods)
     == "1:34: Eq can't be derived, since it has to have just the method `equal(x: a, y: a) -> Bool`"
+}
+
+test "values are sorted by their constructors, and then by their fields in declared order" {
+  declarations = `
+    type Shape = Square(Int) | Dot | Box(Int, Int) derives Show, Ord, Eq
+    record Point { y: Int, x: Int } derives Eq, Ord, Show
+    record Unit {} derives Eq, Ord, Show
+    fn insert(x: a, xs: List[a]) -> List[a] where Ord[a] = match xs { Nil => [x], Cons(y, rest) => if less(y, x) then Cons(y, insert(x, rest)) else Cons(x, xs) }
+    fn sort(xs: List[a]) -> List[a] where Ord[a] = match xs { Nil => Nil, Cons(x, rest) => insert(x, sort(rest)) }
+    fn lines(xs: List[a]) -> Text where Show[a] = match xs { Nil => "", Cons(x, rest) => show(x) ++ "\n" ++ lines(rest) }
+    fn main() -> Text =
+      lines(sort([Box(2, 1), Dot, Box(1, 9), Square(7), Box(1, -3)]))
+      ++ lines(sort([Point { x: 1, y: 2 }, Point { x: 5, y: 1 }]))
+      ++ lines([Unit {}])
+      ++ yes(equal(Box(1, 2), Box(1, 2))) ++ yes(equal(Box(1, 2), Box(2, 1))) ++ yes(equal(Dot, Square(0)))
+      ++ yes(less(Dot, Dot)) ++ yes(equal(Unit {}, Unit {})) ++ yes(less(Unit {}, Unit {}))
+    `
+  expect outcome("{show_library}\n{eq_library}\n{declarations}") == `
+    Square(7)
+    Dot
+    Box(1, -3)
+    Box(1, 9)
+    Box(2, 1)
+    Point { y: 1, x: 5 }
+    Point { y: 2, x: 1 }
+    Unit {}
+    ynnnyn
+    `
+}
+
+test "fields go through their own impls, and only as far as the answer needs" {
+  declarations = `
+    type Trap = Trap
+    impl Eq[Trap] { fn equal(x: Trap, y: Trap) -> Bool = 1 / 0 == 0 }
+    impl Ord[Trap] { fn less(x: Trap, y: Trap) -> Bool = True }
+    type Mod = Mod(Int) derives Ord
+    impl Eq[Mod] { fn equal(x: Mod, y: Mod) -> Bool = match x { Mod(m) => match y { Mod(n) => m % 10 == n % 10 } } }
+    type Two[a, b] = Two(a, b) derives Eq, Ord
+    `
+  expect answers(declarations, [
+    "equal(Two(1, Trap), Two(2, Trap))",
+    "less(Two(1, Trap), Two(1, Trap))",
+    "less(Two(2, Trap), Two(1, Trap))",
+    "less(Mod(1), Mod(11))",
+    "less(Two(Mod(1), 5), Two(Mod(11), 4))",
+    "equal(Two(Mod(1), 5), Two(Mod(11), 5))",
+  ]) == "nynyny"
+}
+
+test "an order needs equality for its type, and an order for each field" {
+  expect verdict("type Color = Red | Green derives Ord", eq_library)
+    == "1:34: missing requirement Eq[Color]; impl Ord[Color] needs Eq[Color]"
+  by_hand = `impl Eq[T] { fn equal(x: T, y: T) -> Bool = True }`
+  expect verdict("type T = T(Text, Int) derives Ord {by_hand}", eq_library)
+    == "1:31: missing requirement Ord[Text]; field 1 of the constructor T needs Ord[Text]"
+}
+
+test "an order is only derived if the right Eq is among its ancestors" {
+  less = "fn less(p: t, q: t) -> Bool"
+  equality = `interface Eq[t] { fn equal(p: t, q: t) -> Bool }`
+  expect verdict("type T = T derives Ord", "{equality} interface Ord[t] \{ {less} }")
+    == "1:20: Ord can't be derived, since Eq isn't among its ancestors"
+  expect verdict(
+    "type T = T derives Ord",
+    "interface Eq[t] \{} interface Ord[t] extends Eq[t] \{ {less} }",
+  )
+    == "1:20: Ord can't be derived, since Eq has to have just the method `equal(x: a, y: a) -> Bool`"
+
+  distant =
+    "{equality} interface Via[t] extends Eq[t] \{} interface Ord[t] extends Via[t] \{ {less} }"
+  expect derived_headers(
+    `type T[a] = T(a, a) derives Ord, Eq impl Via[T[b]] where Via[b] {}`,
+    distant,
+  ) == ["Ord[T[a]] where Ord[a]", "Eq[T[a]] where Eq[a]"]
 }

@@ -1,5 +1,8 @@
+import random
 import ./compiler
+import ./lexer
 import ./machine
+import ./problems
 import ./source
 
 const show_library = `
@@ -249,4 +252,66 @@ test "an order is only derived if the right Eq is among its ancestors" {
     `type T[a] = T(a, a) derives Ord, Eq impl Via[T[b]] where Via[b] {}`,
     distant,
   ) == ["Ord[T[a]] where Ord[a]", "Eq[T[a]] where Eq[a]"]
+}
+
+const tree: [u8] = embed "../examples/tree.dp"
+
+test "a derived builder says so, and explains its records as a written one does" {
+  expect outcome(tree.utf8_lossy()) == `Node(Leaf, Point { x: 1, y: 9 }, Leaf)`
+  compiled = compiler.compile_file(tree.utf8_lossy()).text
+  expect not compiled.contains("derives")
+  expect compiled.split_text("\n\n").has(`
+    # Derived: impl Ord[Point]
+    # This builds the record of impl Ord[Point].
+    # impl Ord[Point] needs Eq[Point], and gets eq_Point()
+    #   Eq[Point] is built by impl Eq[Point]
+    # equal needs Eq[Int], and gets eq_Int()
+    #   Eq[Int] is built by impl Eq[Int]
+    # less needs Ord[Int], and gets ord_Int()
+    #   Ord[Int] is built by impl Ord[Int]
+    fn ord_Point() -> Ord[Point] = Ord {
+      parent_Eq: eq_Point(),
+      less: fn(x: Point, y: Point) =>
+        if !eq_Int().equal(x.x, y.x) then ord_Int().less(x.x, y.x)
+        else ord_Int().less(x.y, y.y),
+    }
+    `)
+}
+
+test "a written impl is held to the clause of a parent that's derived" {
+  declarations = `
+    impl Ord[Box[a]] { fn less(x: Box[a], y: Box[a]) -> Bool = False }
+    type Box[a] = Box(a) derives Eq
+    `
+  expect verdict(declarations, eq_library).starts_with("1:6: missing requirement Eq[a]; ")
+  expect verdict(declarations.replace(`]] {`, `]] where Eq[a] {`), eq_library) == "accepted"
+}
+
+test "a last field is compared by a tail call, and a run that's too deep has a real place" {
+  declarations = `
+    type Chain = End | Link(Int, Chain) derives Eq, Ord, Show
+    fn chain(n: Int, rest: Chain) -> Chain = if n == 0 then rest else chain(n - 1, Link(n, rest))
+    fn main() -> Text = let c = chain(100, End) in yes(equal(c, c)) ++ yes(less(c, c))
+    `
+  file = "{declarations}\n{eq_library}\n{show_library}"
+  expect machine.run(compiler.compile_file(file).program, stack_limit: 20) == "yn"
+
+  shown = file.replace("yes(less(c, c))", "show(c)")
+  deep = compiler.compile_file(shown).program
+  expect machine.run(deep, stack_limit: 20) fails problems.Problem { place: some(place), .. }
+    and source.locate(shown, place).line == 1
+}
+
+// A mistake in what's derived would panic in the compiler's check of its output.
+test "a program that derives, with one name changed, is compiled or rejected" (seed: u64) {
+  var rng = random.new(seed)
+  tokens = lexer.tokenize(tree.utf8_lossy())
+  names =
+    List.filled_by(tokens.size, at => at).filter(at => tokens[at].kind is :lower_name | :upper_name)
+  var words = tokens.map(token => token.spelling)
+  words[names[rng.below(names.size)]] = tokens[names[rng.below(names.size)]].spelling
+  file = words.join(" ")
+  _ = compiler.compile_file(file) catch problem {
+    if problem.place is some(place) { expect source.locate(file, place).column <= file.size + 1 }
+  }
 }

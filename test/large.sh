@@ -79,3 +79,42 @@ expect_output recursion.dp 4999900
 
 { cat library; echo 'fn answer() -> Int = 1 + answer()'; } > endless.dp
 expect_failure endless.dp 4 'the recursion is too deep'
+
+cat > derivable <<'END'
+interface Eq[a] { fn equal(x: a, y: a) -> Bool }
+interface Ord[a] extends Eq[a] { fn less(x: a, y: a) -> Bool }
+interface Show[a] { fn show(x: a) -> Text }
+impl Eq[Int] { fn equal(x: Int, y: Int) -> Bool = x == y }
+impl Ord[Int] { fn less(x: Int, y: Int) -> Bool = x < y }
+impl Show[Int] { fn show(x: Int) -> Text = int_to_text(x) }
+fn least(x: a, y: a) -> Text where Ord[a], Show[a] =
+  if equal(x, y) then "same" else show(if less(x, y) then x else y)
+END
+
+{
+  cat derivable
+  echo 'type T[a] = C0'; numbered 999 '| C@(a, T[a])'; echo 'derives Eq, Ord, Show'
+  echo 'fn main() -> Text = least(C999(1, C0), C998(2, C0))'
+} > constructors.dp
+expect_output constructors.dp 'C998(2, C0)'
+
+# A record may have more fields than an expression may have levels.
+for width in 200 2000; do
+  {
+    cat derivable
+    echo 'record R {'; numbered "$width" 'f@: Int,'; echo 'last: Int } derives Eq, Ord, Show'
+    echo 'fn r(n: Int) -> R = R {'; numbered "$width" 'f@: @,'; echo 'last: n }'
+    echo 'fn main() -> Text = least(r(2), r(1))'
+  } > fields.dp
+  expect_output fields.dp "R { $(numbered "$width" 'f@: @, ' | tr -d '\n')last: 1 }"
+done
+
+# Each type in this ring needs an assumption that only the first one's fields ask for.
+{
+  cat derivable
+  echo 'type T0[a] = End(a) | Again(T1000[a]) derives Eq, Ord, Show'
+  numbered 1000 'type T@[a] = Stop@ | C@(T~[a]) derives Eq, Ord, Show'
+  echo 'fn main() -> Text = least(C1(End(2)), C1(End(1)))'
+} > ring.dp
+expect_output ring.dp 'C1(End(1))'
+[ "$("$PROGRAM" compile ring.dp | grep -c '^# Derived: impl Ord.* where Ord\[a\]$')" = 1001 ]

@@ -1,7 +1,10 @@
 // Works out the `where` clauses of derived impls, from what those impls need.
+part clause_claims
+
 import ./givens { Parents }
-import ./heads
-import ./impl_table { ImplTable, Requirement }
+import ./heads { node_count }
+import ./impl_table { ImplTable, Requirement, applies }
+import ./resolver { is_need }
 import ./syntax { Assumption, Header }
 
 // The impl at this position in the table needs a record, for a field or for a parent.
@@ -16,11 +19,42 @@ pub type Clauses = List<List<Assumption>>
 // Impls may need each other, so a clause can grow after it has been used. Each impl therefore
 // remembers the needs that it meets, and passes any new assumption on to them.
 pub fn smallest(impls: ImplTable, needs: [Need]) -> Clauses {
+  claim are_enough(impls.headers, result, needs)
+
+  // Nothing is asked for that any other clauses could do without.
+  claim every other: Clauses {
+    if are_enough(impls.headers, other, needs) { are_within(result, other) }
+  }
+
   headers = impls.headers
   var clauses: Clauses = headers.map(header => header.assumptions)
   var met_by = List.filled(headers.size, List<Need>())
   var pending = copy needs, seen = Set<Need>()
   while pending.pop() is some(need) {
+    invariant clauses.size == headers.size and met_by.size == headers.size
+    invariant keep_written(headers, clauses)
+    invariant every each in needs { seen.has(each) or pending.has(each) }
+    invariant every each in seen { is_noted(headers, clauses, met_by, each) }
+    invariant every at in 0..headers.size {
+      every met in met_by[at] {
+        applies(headers[at], met.requirement) and every assumption in clauses[at] {
+          if met.through(headers[at], assumption) returns next {
+            seen.has(next) or pending.has(next)
+          }
+        }
+      }
+    }
+
+    invariant every other: Clauses {
+      if are_enough(headers, other, needs) {
+        are_within(clauses, other)
+          and (every each in pending { is_covered(headers, other, each) })
+          and every at in 0..headers.size {
+            every met in met_by[at] { is_covered(headers, other, met) }
+          }
+      }
+    }
+
     if seen.has(need) { continue }
     seen.add(need)
     if need.requirement.subject is :variable(variable) {
@@ -33,11 +67,18 @@ pub fn smallest(impls: ImplTable, needs: [Need]) -> Clauses {
     }
   }
 
+  prove every each in needs { is_covered(headers, clauses, each) } by {
+    all_are_covered(headers, clauses, met_by, seen, each)
+  }
+
   clauses
 }
 
 // What's still needed for one assumption of the impl that meets this need.
 fn Need.through(self, header: Header, assumption: Assumption) -> Need {
+  claim result.impl == @impl and is_need(header, assumption, @requirement, result.requirement)
+  claim node_count(result.requirement.subject) < node_count(@requirement.subject)
+
   subject = heads.part_for(header.head, @requirement.subject, assumption.variable)
     else panic("an impl only assumes things of its head's variables")
   Need { impl: @impl, requirement: Requirement { interface: assumption.interface, subject } }

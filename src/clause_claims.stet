@@ -84,3 +84,59 @@ proof fn all_are_covered(
     }
   }
 }
+
+// Every need that the search could come to: one of these interfaces, of a part of a needed type.
+spec fn possible_needs(needs: [Need], interfaces: [Text]) -> [Need] {
+  claim every each: Need { result.has(each) == is_possible(needs, interfaces, each) }
+
+  needs.flat_map(need => parts_of(need.requirement.subject).flat_map(subject => {
+    interfaces.map(interface => Need {
+      impl: need.impl,
+      requirement: Requirement { interface, subject },
+    })
+  }))
+}
+
+spec fn is_possible(needs: [Need], interfaces: [Text], each: Need) -> Bool {
+  interfaces.has(each.requirement.interface) and any need in needs {
+    need.impl == each.impl and parts_of(need.requirement.subject).has(each.requirement.subject)
+  }
+}
+
+spec fn interfaces_of(headers: [Header], needs: [Need]) -> [Text] {
+  claim every need in needs { result.has(need.requirement.interface) }
+  claim every header in headers {
+    every assumption in header.assumptions { result.has(assumption.interface) }
+  }
+
+  needs.map(need => need.requirement.interface)
+    + headers.flat_map(header => header.assumptions.map(assumption => assumption.interface))
+}
+
+// The type, and every type inside it.
+spec fn parts_of(term: Type) -> [Type] {
+  claim result.has(term)
+
+  :named(_, arguments) = term else return [term]
+  [term] + arguments.flat_map(argument => parts_of(argument))
+}
+
+proof fn has_inner_part(whole: Type, subject: Type, head: Type, variable: Text, part: Type) {
+  about parts_of(whole), stands_for(head, subject, variable, part)
+
+  require parts_of(whole).has(subject), stands_for(head, subject, variable, part)
+  decreases node_count(whole)
+
+  claim parts_of(whole).has(part)
+
+  :named(_, arguments) = whole else return
+  if subject != whole {
+    inner = arguments.first_where(argument => parts_of(argument).has(subject)) else return
+    has_inner_part(inner, subject, head, variable, part)
+  } else if head is :named(_, patterns) {
+    at = range_list(0, min(patterns.size, arguments.size))
+        .first_where(each => stands_for(patterns[each], arguments[each], variable, part))
+      else return
+    has_inner_part(arguments[at], arguments[at], patterns[at], variable, part)
+  }
+}

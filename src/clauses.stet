@@ -2,10 +2,11 @@
 part clause_claims
 
 import ./givens { Parents }
-import ./heads { node_count }
+import ./heads { node_count, stands_for }
 import ./impl_table { ImplTable, Requirement, applies }
 import ./resolver { is_need }
 import ./syntax { Assumption, Header }
+import ./types { Type }
 
 // The impl at this position in the table needs a record, for a field or for a parent.
 pub data Need { impl: Size, requirement: Requirement }
@@ -26,7 +27,11 @@ pub fn smallest(impls: ImplTable, needs: [Need]) -> Clauses {
     if are_enough(impls.headers, other, needs) { are_within(result, other) }
   }
 
+  claim terminates
+
   headers = impls.headers
+  spec interfaces = interfaces_of(headers, needs)
+  spec possible = possible_needs(needs, interfaces)
   var clauses: Clauses = headers.map(header => header.assumptions)
   var met_by = List.filled(headers.size, List<Need>())
   var pending = copy needs, seen = Set<Need>()
@@ -53,6 +58,14 @@ pub fn smallest(impls: ImplTable, needs: [Need]) -> Clauses {
             every met in met_by[at] { is_covered(headers, other, met) }
           }
       }
+    }
+
+    // Each need is taken up once, and only so many are possible.
+    decreases (possible.count(each => not seen.has(each)), pending.size)
+    invariant every each in pending { possible.has(each) }
+    invariant every at in 0..headers.size {
+      (every met in met_by[at] { possible.has(met) })
+        and every assumption in clauses[at] { interfaces.has(assumption.interface) }
     }
 
     if seen.has(need) { continue }

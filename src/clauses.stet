@@ -100,6 +100,9 @@ fn Need.through(self, header: Header, assumption: Assumption) -> Need {
 // Leaves out what another assumption gives through its parents, and lists the rest in the order of
 // the variables, and then by interface.
 pub fn tidied(clause: [Assumption], variables: [Text], parents: Parents) -> List<Assumption> {
+  claim every assumption in result { clause.has(assumption) }
+  claim terminates
+
   direct = clause.flat_map(child => {
     parents[child.interface].map(interface => Assumption { interface, variable: child.variable })
   })

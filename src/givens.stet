@@ -16,7 +16,9 @@ pub fn gather(assumptions: [Assumption], parents: Parents) -> Givens {
 
   // Nothing is made up.
   claim every given, holder in result { is_held(result, given, holder, assumptions, parents) }
+  claim terminates
 
+  spec possible = possible_parents(assumptions, parents)
   var givens = Givens(), queue = List<Assumption>()
   for assumption in assumptions {
     givens[assumption] = none
@@ -27,11 +29,17 @@ pub fn gather(assumptions: [Assumption], parents: Parents) -> Givens {
   while done < queue.size {
     // Every record is queued, so once the queue is done, none lacks a parent.
     invariant every at in 0..done { has_parents_of(givens, queue[at], parents) }
+    invariant every queued in queue { assumptions.any(each => each.variable == queued.variable) }
+    decreases (possible.count(each => not givens.has(each)), queue.size - done)
 
+    spec (left, size) = (possible.count(each => not givens.has(each)), queue.size)
     child = copy queue[done]
     for at, interface in parents[child.interface] {
       invariant done < queue.size and queue[done] == child
       invariant every queued in queue { givens.has(queued) }
+      invariant every queued in queue { assumptions.any(each => each.variable == queued.variable) }
+      invariant possible.count(each => not givens.has(each)) + queue.size <= left + size
+      invariant size <= queue.size
       invariant every given, holder in givens {
         queue.has(given) and is_held(givens, given, holder, assumptions, parents)
       }
@@ -55,6 +63,21 @@ pub fn gather(assumptions: [Assumption], parents: Parents) -> Givens {
   }
 
   givens
+}
+
+// Each interface that's a parent, of each variable that's assumed.
+spec fn possible_parents(assumptions: [Assumption], parents: Parents) -> [Assumption] {
+  claim every assumption in assumptions {
+    every _, interfaces in parents {
+      every interface in interfaces {
+        result.has(Assumption { interface, variable: assumption.variable })
+      }
+    }
+  }
+
+  assumptions.flat_map(assumption => parents.values().flat_map(interfaces => {
+    interfaces.map(interface => Assumption { interface, variable: assumption.variable })
+  }))
 }
 
 pub spec fn has_parents_of(givens: Givens, child: Assumption, parents: Parents) -> Bool {

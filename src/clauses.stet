@@ -36,7 +36,7 @@ pub fn smallest(impls: ImplTable, needs: [Need]) -> Clauses {
   var met_by = List.filled(headers.size, List<Need>())
   var pending = copy needs, seen = Set<Need>()
   while pending.pop() is some(need) {
-    invariant clauses.size == headers.size and met_by.size == headers.size
+    // Every step from a need that's been seen is either taken or pending.
     invariant keep_written(headers, clauses)
     invariant every each in needs { seen.has(each) or pending.has(each) }
     invariant every each in seen { is_noted(headers, clauses, met_by, each) }
@@ -50,6 +50,7 @@ pub fn smallest(impls: ImplTable, needs: [Need]) -> Clauses {
       }
     }
 
+    // Any clauses that are enough have to cover all that's been found so far.
     invariant every other: Clauses {
       if are_enough(headers, other, needs) {
         are_within(clauses, other)

@@ -225,6 +225,13 @@ test "fields go through their own impls, and only as far as the answer needs" {
     "less(Two(Mod(1), 5), Two(Mod(11), 4))",
     "equal(Two(Mod(1), 5), Two(Mod(11), 5))",
   ]) == "nynyny"
+
+  record = `
+    record R { z: Int, trap: Trap } derives Eq, Ord
+    fn r(z: Int) -> R = R { trap: Trap, z: z }
+    `
+  questions: List<Text> = ["equal(r(1), r(2))", "less(r(1), r(1))", "less(r(2), r(1))"]
+  expect answers("{declarations}\n{record}", questions) == "nyn"
 }
 
 test "an order needs equality for its type, and an order for each field" {

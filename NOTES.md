@@ -68,6 +68,7 @@ None. The owner has settled the earlier ones, which are now among the rules and 
   and then by interface name.
 - A requirement that can't be met rejects the program, even if nothing uses the impl. The error is at
   the interface's name after `derives`, and its details name the constructor or the record's field.
+  Parents are checked before fields, and a field's `Ord` before its `Eq`.
 - Derived impls are checked and printed after written ones, in the order of their `derives` list.
   Each builder's comment begins with a line such as `# Derived: impl Ord[Tree[a]] where Ord[a]`.
 - A type with 1,000 constructors, or a record with 200 fields, derives all three in about a second.
@@ -84,3 +85,4 @@ None. The owner has settled the earlier ones, which are now among the rules and 
   levels print 49 MB.
 - Time grows with the square of the number of impls, and of one declaration's locals, fields,
   constructors or methods. 10,000 of any take under a second, and 40,000 impls or locals about 8.
+  Deriving all three for 5,000 constructors, or for a constructor with 5,000 fields, takes about 3.

@@ -1,7 +1,10 @@
 # Notes
 
 ## Open questions about the spec
-None. The owner has settled the earlier ones, which are now among the rules and limits below.
+- Is it right that moving declarations changes how missing requirements are listed? Rule 4 says that
+  it never changes why a program is rejected, and the list runs from the top of the file down. I took
+  "why" to be which requirements are missing, and that stays the same. Their order, the place that's
+  given for each, and so which ten are shown, follow the file, as line numbers do.
 
 ## Rules that must always hold
 1. Every overloaded call gets the one implementation that applies to its type, or the record that
@@ -9,7 +12,8 @@ None. The owner has settled the earlier ones, which are now among the rules and 
 2. A call that can't get one is rejected, and I'm told a requirement that really is missing.
 3. Two implementations that could apply to the same type are refused, and two that couldn't aren't.
 4. Reordering my declarations changes neither the compiled program, nor what it prints, nor why it's
-   rejected, apart from the syntax errors under "Limits".
+   rejected, apart from the syntax errors under "Limits". A list of missing requirements shows or
+   counts the same ones, in the file's order.
 5. The compiled program has no overloading left, is well typed, and computes what my source means.
 6. The search for an implementation always ends.
 7. Each record that's passed is explained, by steps that are true and that lead to that record.
@@ -17,12 +21,15 @@ None. The owner has settled the earlier ones, which are now among the rules and 
    don't need, and working it out always ends.
 9. A derived impl computes what "Deriving" says, whatever names my program uses.
 10. Every rule for written impls holds for derived ones.
+11. Every requirement that I'm told about really is missing, at the place that's given.
+12. When I get the list, every record that can't be built has its requirement shown or counted, and
+    none twice.
 
 ## Other rules
 - The printed program is in the source language, less interfaces, impls, `where` and `derives`.
 - A more specific impl never wins over a general one. They overlap, whatever their `where` clauses.
-- Only the first error is reported. Declarations are checked in the order of their texts, and not of
-  the file.
+- Unless missing requirements are all that's wrong, only the first error is reported, which may be
+  one of them. Declarations are checked in the order of their texts, and not of the file.
 - A missing `}` is reported at the `{` that's left open, unless a word that can't come there, such as
   a `)`, is met first.
 - The output has data types, then interfaces' records, then impls' builders, then functions. The
@@ -48,6 +55,21 @@ None. The owner has settled the earlier ones, which are now among the rules and 
 - An expression or a type may nest 1,000 levels deep, in the source and in the output, so that the
   compiler's stack can't overflow. Each operator in a chain is a level, and so is each parent on a
   route. A list's items and a run of `let`s aren't.
+
+## Missing requirements
+- If they're all that's wrong, `compile` and `run` list them together, with no blank line between.
+  That covers calls, functions used as values, impls' parents and derived fields.
+- Each record that can't be built gives one error, for the first thing that it lacks. So a call that
+  needs two records can give two, but `Show[Pair[Bool, Text]]` stops at `Show[Bool]`.
+- They're listed from the top of the file down. Those at one place are in the order of the `where`
+  clause, of the interface's parents, or of the checks under "Deriving".
+- A requirement is reported once, at the first place that lacks it. Two are the same if they read the
+  same after "missing requirement". One with a type variable or a `?` in it counts once for each
+  declaration. An impl with all its methods is one declaration, and so is a type with its `derives`.
+- At most ten are shown. A last line counts any others, as in `and 25 more`.
+- An impl that lacks something still counts as there, so its users get no error for that.
+- Nesting too deeply once the records are passed counts as something else that's wrong. For that, a
+  record that can't be built is taken to nest as `show_Int()` does.
 
 ## Deriving
 - A type or a record may end with `derives` and one or more interfaces, in any order, none twice.

@@ -5,6 +5,7 @@ import ./names { Names, has_words_of }
 import ./parser
 import ./printer
 import ./problems { Problem }
+import ./rejections { Rejection }
 import ./reordering
 import ./source
 import ./syntax { Program }
@@ -18,14 +19,14 @@ pub fn compile_file(file: Str) -> Compiled { compile(declarations_of(file)) }
 
 fn declarations_of(file: Str) -> List<Text> { source.split(file).map(piece => piece.text) }
 
-// Moving whole declarations around a file changes neither what it compiles to nor its problem.
+// Moving whole declarations around a file changes neither what it compiles to nor its rejection.
 pub proof fn moving_lines_is_ignored(file: Str, moved: Str, blocks: [Text], shuffled: [Text]) {
   require is_permutation(blocks, shuffled)
   require reordering.is_made_of(file, blocks), reordering.is_made_of(moved, shuffled)
   require declarations_of(file) returns _, declarations_of(moved) returns _  // Neither panics.
 
   claim if compile_file(file) returns compiled { identical(compile_file(moved), compiled) }
-  claim if compile_file(file) fails problem { compile_file(moved) fails problem }
+  claim if compile_file(file) fails rejection { compile_file(moved) fails rejection }
 
   reordering.keeps_declarations(file, moved, blocks, shuffled)
   prove is_permutation(declarations_of(file), declarations_of(moved))
@@ -35,12 +36,12 @@ pub proof fn moving_lines_is_ignored(file: Str, moved: Str, blocks: [Text], shuf
 // Sorting comes before anything else, so no later step can tell what the order was.
 pub fn compile(declarations: [Text]) -> Compiled { compile_in_order(declarations.sorted()) }
 
-// Any reordering of a program compiles to the same thing, or is rejected with the same problem.
+// Any reordering of a program compiles to the same thing, or is rejected for the same reasons.
 pub proof fn order_is_ignored(declarations: [Text], reordered: [Text]) {
   require is_permutation(declarations, reordered)
 
   claim if compile(declarations) returns compiled { identical(compile(reordered), compiled) }
-  claim if compile(declarations) fails problem { compile(reordered) fails problem }
+  claim if compile(declarations) fails rejection { compile(reordered) fails rejection }
 }
 
 fn compile_in_order(declarations: [Text]) -> Compiled {
@@ -49,15 +50,32 @@ fn compile_in_order(declarations: [Text]) -> Compiled {
     every text in declarations { has_words_of(names.reserved, text) }
   }
 
-  parsed = parser.parse(declarations)
-  definitions = Definitions(parsed)
+  parsed = parser.parse(declarations) catch problem { fail Rejection.problem(problem) }
+  definitions = Definitions(parsed) catch problem { fail Rejection.problem(problem) }
   var translator = Translator(definitions, Names(declarations))
-  program = Program {
+  compiled = translate(parsed, definitions, edit translator) catch problem {
+    // Something else is wrong, so only the first error is reported, of whichever kind.
+    fail Rejection.problem(translator.lacks.values().first()?.problem() else problem)
+  }
+
+  if not translator.lacks.is_empty() { fail Rejection.missing(translator.lacks.values()) }
+  compiled
+}
+
+// This goes on past missing requirements, which the translator notes, and fails for anything else.
+fn translate(parsed: Program, definitions: Definitions, edit translator: Translator) -> Compiled {
+  var program = Program {
     data_types: parsed.data_types
       + parsed.interfaces.map(interface => translator.interface_record(interface)),
     functions: parsed.impls.map(impl => translator.impl_builder(impl))
       + definitions.derived.map(derived => translator.derived_builder(derived))
       + parsed.functions.map(function => translator.function(function)),
+  }
+
+  if not translator.lacks.is_empty() {
+    for interface in parsed.interfaces {
+      program.functions.push(translator.stand_in_builder(interface))
+    }
   }
 
   check_main(parsed)

@@ -18,10 +18,9 @@ const library = `
 
 // What the program prints, or why it's rejected. The compiled text has to print the same.
 fn outcome(main_body: Str, declarations: Str = "") -> Text {
-  compiled = compile_file(
-    "{library}\n{declarations}\nfn main() -> Text = {main_body}"
-  ) catch problem {
-    return ([problem.message] + problem.details).join("; ")
+  file = "{library}\n{declarations}\nfn main() -> Text = {main_body}"
+  compiled = compile_file(file) catch rejection {
+    return rejection.errors(file).map(each => ([each.message] + each.details).join("; ")).join("\n")
   }
 
   printed = machine.run(compiled.program)
@@ -87,7 +86,8 @@ const evaluation_orders: List<Text> = [
 
 // Returns the number that was being divided by zero when the file's run stopped, if it did.
 fn dividend(file: Str) -> Text? {
-  _ = machine.run(compile_file(file).program) catch problem {
+  compiled = compile_file(file)
+  _ = machine.run(compiled.program) catch problem {
     position = source.locate(file, try problem.place)
     return file.lines()[position.line - 1][..position.column - 2].last_bytes(1)
   }
@@ -203,7 +203,7 @@ test "shuffling a file changes neither what it compiles to nor why it's rejected
 }
 
 fn listing(file: Str) -> Text {
-  compile_file(file).text catch problem { "{problem}" }
+  compile_file(file).text catch rejection { "{rejection}" }
 }
 
 test "the check of the output notices a record of the wrong type" {
@@ -228,7 +228,7 @@ test "a program is refused if it's only too deep once its records are passed" {
 
   file = "fn main() -> Text = {body}\n{library}"
   main_number = declarations_of(file).sorted().find_where(text => text.starts_with("fn main"))
-  expect compile_file(file) fails Problem { place: some(place), .. }
+  expect compile_file(file) fails :problem(Problem { place: some(place), .. })
     and place.declaration == main_number
 }
 
@@ -240,8 +240,10 @@ test "a damaged program is compiled or rejected at a real place" (victim: u16, r
   at = Int(victim) % words.size
   words[at] = if replacement is some(other) { words[Int(other) % words.size] } else { "" }
   file = words.join(" ")
-  _ = compile_file(file) catch problem {
-    if problem.place is some(place) { expect source.locate(file, place).column <= file.size + 1 }
+  _ = compile_file(file) catch rejection {
+    for place in rejection.errors(file).filter_map(problem => problem.place) {
+      expect source.locate(file, place).column <= file.size + 1
+    }
   }
 }
 
@@ -254,7 +256,8 @@ test "the output has data types, then interfaces' records, then builders, then f
 // Why a file of these lines is rejected, with the line's text in place of its number.
 fn verdict(lines: [Text]) -> Text {
   file = lines.join("\n")
-  _ = compile_file(file) catch problem {
+  _ = compile_file(file) catch rejection {
+    :problem(problem) = rejection else return "{rejection}"
     place = problem.place else return problem.message
     position = source.locate(file, place)
     return "{problem.message}, at column {position.column} of {lines[position.line - 1]}"

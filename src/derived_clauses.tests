@@ -144,8 +144,9 @@ test "clauses are worked out, or programs rejected, as the model says" (seed: u6
 
   objections = settle(edit impls, own)
   rng.shuffle(edit declarations)
-  compiled = compiler.compile(declarations) catch problem {
-    expect objections.has(problem.message)
+  compiled = compiler.compile(declarations) catch rejection {
+    expect rejection is :missing(lacks)
+      and lacks.all(lack => objections.has(lack.problem().message))
     return
   }
 

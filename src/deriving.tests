@@ -13,9 +13,13 @@ const show_library = `
 
 // What the program prints, or where and why it's rejected. The compiled text has to print the same.
 fn outcome(file: Str) -> Text {
-  compiled = compiler.compile_file(file) catch problem {
-    position = source.locate(file, problem.place else panic("the error has a place"))
-    return (["{position.line}:{position.column}: {problem.message}"] + problem.details).join("; ")
+  compiled = compiler.compile_file(file) catch rejection {
+    return rejection.errors(file)
+      .map(problem => {
+        position = source.locate(file, problem.place else panic("the error has a place"))
+        (["{position.line}:{position.column}: {problem.message}"] + problem.details).join("; ")
+      })
+      .join("\n")
   }
 
   printed = machine.run(compiled.program)
@@ -238,8 +242,10 @@ test "an order needs equality for its type, and an order for each field" {
   expect verdict("type Color = Red | Green derives Ord", eq_library)
     == "1:34: missing requirement Eq[Color]; impl Ord[Color] needs Eq[Color]"
   by_hand = `impl Eq[T] { fn equal(x: T, y: T) -> Bool = True }`
-  expect verdict("type T = T(Text, Int) derives Ord {by_hand}", eq_library)
-    == "1:31: missing requirement Ord[Text]; field 1 of the constructor T needs Ord[Text]"
+  expect verdict("type T = T(Text, Int) derives Ord {by_hand}", eq_library) == `
+    1:31: missing requirement Ord[Text]; field 1 of the constructor T needs Ord[Text]
+    1:31: missing requirement Eq[Text]; field 1 of the constructor T needs Eq[Text]
+    `
 }
 
 test "an order is only derived if the right Eq is among its ancestors" {
@@ -318,7 +324,9 @@ test "a program that derives, with one name changed, is compiled or rejected" (s
   var words = tokens.map(token => token.spelling)
   words[names[rng.below(names.size)]] = tokens[names[rng.below(names.size)]].spelling
   file = words.join(" ")
-  _ = compiler.compile_file(file) catch problem {
-    if problem.place is some(place) { expect source.locate(file, place).column <= file.size + 1 }
+  _ = compiler.compile_file(file) catch rejection {
+    for place in rejection.errors(file).filter_map(problem => problem.place) {
+      expect source.locate(file, place).column <= file.size + 1
+    }
   }
 }

@@ -1,6 +1,7 @@
 // Puts the resolver's answers into words.
 import ./givens { Givens }
-import ./problems { Place, Problem }
+import ./problems { Place }
+import ./rejections { Lack }
 import ./resolver { Derivation, Gap }
 import ./syntax { Header }
 
@@ -44,7 +45,7 @@ pub fn derived_impl(header: Header) -> Text {
   }
 }
 
-pub fn rejection(place: Place, user: Str, gap: Gap) -> Problem {
+pub fn lack(place: Place, user: Str, gap: Gap) -> Lack {
   var details: List<Text> = ["{user} needs {gap.requirement.text()}"]
   var last: read Gap = gap
   while last.cause is some(cause) {
@@ -59,5 +60,6 @@ pub fn rejection(place: Place, user: Str, gap: Gap) -> Problem {
     details.push("nothing says what type ? is, so add an annotation such as ([]: List[Int])")
   }
 
-  place.problem("missing requirement {missing.text()}", details)
+  is_generic = missing.subject.has_unknown() or not missing.subject.variables().is_empty()
+  Lack { place, requirement: missing.text(), is_generic, details }
 }

@@ -8,7 +8,7 @@ fn complaint(subject: Type) -> List<Text> {
   expect impls.add(header_of("Show[List[a]] where Show[a]")) is none
   :missing(gap) =
     resolver.resolve(impls, Map(), Requirement { interface: "Show", subject }) else return []
-  problem = rejection(Place { declaration: 0, offset: 0 }, "show", gap)
+  problem = lack(Place { declaration: 0, offset: 0 }, "show", gap).problem()
   [problem.message] + problem.details
 }
 

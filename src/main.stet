@@ -31,14 +31,14 @@ fn main() -> u8 {
   }
 
   text = bytes.utf8() else return io.report(exit_unreadable, "dictpass: {file} isn't UTF-8")
-  compiled = compiler.compile_file(text) catch problem {
-    return report(exit_rejected, file.text(), text, problem)
+  compiled = compiler.compile_file(text) catch rejection {
+    return report(exit_rejected, file.text(), text, rejection.errors(text))
   }
 
   output = match command {
     :compile(_) => compiled.text
     :run(_) => "{machine.run(compiled.program)}\n" catch problem {
-      return report(exit_run_failed, file.text(), text, problem)
+      return report(exit_run_failed, file.text(), text, [problem])
     }
   }
 
@@ -49,7 +49,12 @@ fn main() -> u8 {
   0
 }
 
-fn report(exit_code: u8, file_name: Str, text: Str, problem: Problem) -> u8 {
+fn report(exit_code: u8, file_name: Str, text: Str, errors: [Problem]) -> u8 {
+  for problem in errors { print_error(file_name, text, problem) }
+  exit_code
+}
+
+fn print_error(file_name: Str, text: Str, problem: Problem) {
   var location = "{system.unquoted_line(file_name)}"
   if problem.place is some(place) {
     position = source.locate(text, place)
@@ -58,5 +63,4 @@ fn report(exit_code: u8, file_name: Str, text: Str, problem: Problem) -> u8 {
 
   details = problem.details.map(detail => "\n  {detail}").join("")
   io.print_error("{location}: error: {problem.message}{details}")
-  exit_code
 }

@@ -137,3 +137,124 @@ test "a byte order mark takes no column, and only the file's first is skipped" w
     }
   })
 }
+
+// Both commands have to print just these errors.
+fn expect_errors(file: Str, errors: Str) {
+  scenarios.run(main, autostart: false, files: [("main.dp", file)], () => {
+    for command in ["compile", "run"] {
+      expect run_command("{command} main.dp")
+        == CommandResult { exit_code: 1, stderr: "{errors}\n" }
+    }
+  })
+}
+
+test "every field's missing impls are listed together" with scenarios {
+  file = `
+    interface Eq[a] { fn equal(x: a, y: a) -> Bool }
+    interface Ord[a] extends Eq[a] { fn less(x: a, y: a) -> Bool }
+    interface Show[a] { fn show(x: a) -> Text }
+    record Task { title: Text, days: Int, done: Bool } derives Eq, Ord, Show
+    fn main() -> Text = "unused"
+    `
+  expect_errors(file, `
+    main.dp:4:60: error: missing requirement Eq[Text]
+      the field title of Task needs Eq[Text]
+    main.dp:4:60: error: missing requirement Eq[Int]
+      the field days of Task needs Eq[Int]
+    main.dp:4:60: error: missing requirement Eq[Bool]
+      the field done of Task needs Eq[Bool]
+    main.dp:4:64: error: missing requirement Ord[Text]
+      the field title of Task needs Ord[Text]
+    main.dp:4:64: error: missing requirement Ord[Int]
+      the field days of Task needs Ord[Int]
+    main.dp:4:64: error: missing requirement Ord[Bool]
+      the field done of Task needs Ord[Bool]
+    main.dp:4:69: error: missing requirement Show[Text]
+      the field title of Task needs Show[Text]
+    main.dp:4:69: error: missing requirement Show[Int]
+      the field days of Task needs Show[Int]
+    main.dp:4:69: error: missing requirement Show[Bool]
+      the field done of Task needs Show[Bool]
+    `)
+}
+
+test "a requirement is reported once, for a call or for a function that's used as a value"
+    with scenarios {
+  file = `
+    interface Show[a] { fn show(x: a) -> Text }
+    impl Show[List[a]] where Show[a] { fn show(x: List[a]) -> Text = match x { Nil => "", Cons(h, t) => show(h) ++ show(t) } }
+    fn main() -> Text =
+      show([True]) ++ show(False)
+      ++ (let held = show in held("a"))
+    `
+  expect_errors(file, `
+    main.dp:4:3: error: missing requirement Show[Bool]
+      show needs Show[List[Bool]]
+      impl Show[List[a]] applies, but needs Show[Bool]
+    main.dp:5:18: error: missing requirement Show[Text]
+      show needs Show[Text]
+    `)
+}
+
+test "a requirement of a type variable is reported once for each declaration" with scenarios {
+  file = `
+    interface Show[a] { fn show(x: a) -> Text }
+    fn first(x: a) -> Text = show(x) ++ show(x)
+    fn last(x: a) -> Text = show(x)
+    fn main() -> Text = "unused"
+    `
+  expect_errors(file, """
+    main.dp:2:26: error: missing requirement Show[a]
+      show needs Show[a]
+      add Show[a] to this declaration's `where` clause
+    main.dp:3:25: error: missing requirement Show[a]
+      show needs Show[a]
+      add Show[a] to this declaration's `where` clause
+    """)
+}
+
+test "each of a call's records gives one error" with scenarios {
+  file = `
+    interface Show[a] { fn show(x: a) -> Text }
+    type Pair[a, b] = Pair(a, b) derives Show
+    fn both(x: a, y: b) -> Text where Show[a], Show[b] = show(x) ++ show(y)
+    fn main() -> Text = both(Pair(True, "a"), 1) ++ show([1])
+    `
+  expect_errors(file, `
+    main.dp:4:21: error: missing requirement Show[Bool]
+      both needs Show[Pair[Bool, Text]]
+      impl Show[Pair[a, b]] applies, but needs Show[Bool]
+    main.dp:4:21: error: missing requirement Show[Int]
+      both needs Show[Int]
+    main.dp:4:49: error: missing requirement Show[List[Int]]
+      show needs Show[List[Int]]
+    `)
+}
+
+test "an impl's missing parent is listed with what its methods lack" with scenarios {
+  file = `
+    interface Eq[a] { fn equal(x: a, y: a) -> Bool }
+    interface Ord[a] extends Eq[a] { fn less(x: a, y: a) -> Bool }
+    impl Ord[List[Int]] {
+      fn less(x: List[Int], y: List[Int]) -> Bool = !equal(x, y) && less(1, 2)
+    }
+    fn main() -> Text = "unused"
+    `
+  expect_errors(file, `
+    main.dp:3:6: error: missing requirement Eq[List[Int]]
+      impl Ord[List[Int]] needs Eq[List[Int]]
+    main.dp:4:65: error: missing requirement Ord[Int]
+      less needs Ord[Int]
+    `)
+}
+
+test "a type error that comes first is the only error" with scenarios {
+  file = `
+    interface Show[a] { fn show(x: a) -> Text }
+    fn broken() -> Int = "a"
+    fn main() -> Text = show(1) ++ show(True)
+    `
+  expect_errors(file, `
+    main.dp:2:22: error: expected Int, but found Text
+    `)
+}

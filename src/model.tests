@@ -102,13 +102,20 @@ fn objection(rules: [Rule], rule: Rule) -> Text? {
     return "overlaps"
   }
 
-  for parent in rule.kind.parent_kinds() {
-    _ = describe(rules, rule.needs, parent, rule.head) catch lacks {
-      return "missing requirement {lacks.requirement}"
-    }
-  }
+  complaint(
+    rule.kind.parent_kinds().filter_map(parent => lacking(rules, rule.needs, parent, rule.head))
+  )
+}
 
+fn lacking(rules: [Rule], assumed: [Need], kind: Kind, subject: Str) -> Text? {
+  _ = describe(rules, assumed, kind, subject) catch lacks { return lacks.requirement }
   none
+}
+
+// The declarations are shuffled, so errors are compared in alphabetical order.
+fn complaint(missing: [Text]) -> Text? {
+  if missing.is_empty() { return none }
+  Set.of(missing).keys().sorted().map(each => "missing requirement {each}").join("; ")
 }
 
 fn call_text(kind: Kind, subject: Str) -> Text { "{kind.name}((Tag: Tag[{subject}]))" }
@@ -135,8 +142,10 @@ fn outcome(edit rng: random.Rng, rules: [Rule], functions: [Text]) -> Text {
   }
 
   rng.shuffle(edit declarations)
-  compiled = compiler.compile(declarations) catch problem {
-    return if problem.message.contains(" overlaps ") { "overlaps" } else { problem.message }
+  compiled = compiler.compile(declarations) catch rejection {
+    errors = rejection.errors(declarations.join("\n")).map(problem => problem.message)
+    if errors is [only] and only.contains(" overlaps ") { return "overlaps" }
+    return errors.sorted().join("; ")
   }
 
   machine.run(compiler.compile_file(compiled.text).program)
@@ -175,14 +184,9 @@ test "impls are accepted, and calls resolved or rejected, as the model says" (se
     (kind, assumed) = (random_kind(edit rng), random_kind(edit rng))
     subject = filled(one_of(edit rng, heads + ["x", "x", "x"]), "x", one_of(edit rng, parts))
     chosen = one_of(edit rng, parts + ["Int", "Bool", "Int", "Bool"])
-    expected = {
-      _ = describe(rules, [(assumed, "x")], kind, subject)
-      _ = describe(rules, [], assumed, chosen)
-      describe(rules, [], kind, subject.replace("x", chosen))
-    } catch lacks {
-      "missing requirement {lacks.requirement}"
-    }
-
+    missing = [lacking(rules, [(assumed, "x")], kind, subject), lacking(rules, [], assumed, chosen)]
+    expected = complaint(missing.filter_map(each => each))
+      else describe(rules, [], kind, subject.replace("x", chosen))
     functions: List<Text> = [
       "fn generic(_: Tag[x]) -> Text where {assumed.title}[x] = {call_text(kind, subject)}",
       "fn main() -> Text = generic((Tag: Tag[{chosen}]))",

@@ -9,6 +9,7 @@ pub type Purpose =
   | parameter(Assumption)  // the record that a caller passes
   | parent_field(Text)     // the field that holds this parent interface's record
   | argument(Int)          // a parameter of the wrapper around a function that isn't called at once
+  | stand_in(Text)         // the function that's called for a missing record of this interface
 
 pub type Names {
   pub readonly reserved: Set<Text>,
@@ -68,6 +69,7 @@ fn Purpose.stem(self) -> Text {
     :parameter(assumption) => "{uncapitalized(assumption.interface)}_{assumption.variable}"
     :parent_field(interface) => "parent_{interface}"
     :argument(position) => "argument_{position + 1}"
+    :stand_in(interface) => "missing_{interface}"
   }
 }
 

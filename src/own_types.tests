@@ -140,6 +140,6 @@ test "a match is refused if it leaves out any one case" (seed: u64) {
   var matched = copy design.cases
   missing = matched.remove(rng.below(matched.size))
   declarations = design.declarations(edit rng, matched) + [`fn main() -> Text = ""`]
-  expect compiler.compile(declarations) fails problems.Problem { message, .. }
+  expect compiler.compile(declarations) fails :problem(problems.Problem { message, .. })
     and message == "this match has no arm for {missing.name}"
 }

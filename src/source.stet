@@ -49,8 +49,11 @@ fn starts_declaration(tokens: [lexer.Token], open_braces: Int) -> Bool {
 }
 
 // The compiler numbers the declarations in the order of their texts.
+pub fn declaration_starts(file: Str) -> List<Size> {
+  split(file).sorted_by(piece => piece.text[..]).map(piece => piece.start)
+}
+
 pub fn locate(file: Str, place: Place) -> scan.Position {
-  pieces = split(file).sorted_by(piece => piece.text[..])
   start = start_of(file)
-  scan.position(file[start..], pieces[place.declaration].start + place.offset - start)
+  scan.position(file[start..], declaration_starts(file)[place.declaration] + place.offset - start)
 }

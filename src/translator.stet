@@ -9,6 +9,7 @@ import ./impl_table { Requirement }
 import ./names { Names }
 import ./printer
 import ./problems { Place, nesting_limit }
+import ./rejections { Lack }
 import ./resolver { Derivation }
 import ./syntax {
   Arm, Assumption, Binding, DataType, Expr, Form, Function, Impl, Interface, Parameter, Signature,
@@ -21,6 +22,10 @@ import ./translation {
 pub type Translator {
   definitions: read Definitions,
   names: Names,
+
+  // Each declaration's first lack of each requirement, in the order that they're found. A
+  // declaration is translated from the top down.
+  pub readonly lacks: Map<(Int, Text), Lack> = Map(),
 
   // These are about the declaration that's being translated.
   givens: Givens = Map(),
@@ -96,16 +101,30 @@ pub fn Translator.impl_builder(edit self, impl: Impl) -> Function {
 pub fn Translator.derived_builder(edit self, derived: Derived) -> Function {
   Impl { place, header, .. } = derived.impl
 
-  // Translating the method would find the same gaps, but couldn't say which field has one.
-  at_hand = givens.gather(header.assumptions, @definitions.parents)
-  for Demand { user, requirement } in derived.demands {
-    if resolver.resolve(@definitions.impls, at_hand, requirement) is :missing(gap) {
-      fail explanations.rejection(place, user, gap)
-    }
-  }
+  // Translating the method finds the same gaps, but can't say which field has one.
+  @givens = givens.gather(header.assumptions, @definitions.parents)
+  for Demand { user, requirement } in derived.demands { _ = @resolve(place, user, requirement) }
 
   builder = @impl_builder(derived.impl)
   Function { ..builder, comments: [explanations.derived_impl(header)] + builder.comments }
+}
+
+// Takes the place of the interface's missing records, so that the rest of a program can be checked.
+// It's well typed for any of them, and is never run.
+pub fn Translator.stand_in_builder(edit self, interface: Interface) -> Function {
+  Interface { place, name, variable, .. } = interface
+  signature = Signature {
+    place,
+    name: @names.name_for(:stand_in(name)),
+    parameters: [],
+    returns: :named(name, [:variable(variable)]),
+  }
+
+  Function { signature, body: @stand_in(place, name) }
+}
+
+fn Translator.stand_in(edit self, place: Place, interface: Str) -> Expr {
+  Expr(place, :call(Expr(place, :name(@names.name_for(:stand_in(interface)))), []))
 }
 
 // Starts on a declaration, and returns the parameters that take its records.
@@ -271,13 +290,23 @@ fn Translator.record_for(edit self, place: Place, user: Str, requirement: Requir
     }
   }
 
+  derivation =
+    @resolve(place, user, requirement) else return @stand_in(place, requirement.interface)
+  record = @spell_out(place, derivation)
+  @comments.add(explanations.derivation(user, printer.expression(record), derivation, @givens))
+  record
+}
+
+// If the record can't be built, this notes what it lacks and returns none.
+fn Translator.resolve(edit self, place: Place, user: Str, requirement: Requirement) -> Derivation? {
   match resolver.resolve(@definitions.impls, @givens, requirement) {
-    :derived(derivation) => {
-      record = @spell_out(place, derivation)
-      @comments.add(explanations.derivation(user, printer.expression(record), derivation, @givens))
-      record
+    :derived(derivation) => derivation
+    :missing(gap) => {
+      lack = explanations.lack(place, user, gap)
+      key = (place.declaration, lack.requirement)
+      if not @lacks.has(key) { @lacks[key] = lack }
+      none
     }
-    :missing(gap) => fail explanations.rejection(place, user, gap)
   }
 }
 

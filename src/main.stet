@@ -20,6 +20,8 @@ const exit_unreadable: u8 = 2
 const exit_output_lost: u8 = 3
 const exit_run_failed: u8 = 4
 
+const max_errors_shown = 10
+
 fn main() -> u8 {
   command = cli.read<Command>("dictpass") catch e { return cli.report(e) }
   file = match command {
@@ -50,7 +52,9 @@ fn main() -> u8 {
 }
 
 fn report(exit_code: u8, file_name: Str, text: Str, errors: [Problem]) -> u8 {
-  for problem in errors { print_error(file_name, text, problem) }
+  shown = errors.first_items(max_errors_shown)
+  for problem in shown { print_error(file_name, text, problem) }
+  if errors.size > shown.size { io.print_error("and {errors.size - shown.size} more") }
   exit_code
 }
 

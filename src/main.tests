@@ -258,3 +258,26 @@ test "a type error that comes first is the only error" with scenarios {
     main.dp:2:22: error: expected Int, but found Text
     `)
 }
+
+// Main shows a value of each of these types in turn, from line 15 on.
+fn showing(names: Str) -> Text {
+  types = "ABCDEFGHIJKL".chars.map(name => "type {name} = {name}\n").join("")
+  calls = names.chars.map(name => "  ++ show({name})\n").join("")
+  "interface Show[a] \{ fn show(x: a) -> Text }\n{types}fn main() -> Text = \"\"\n{calls}"
+}
+
+test "ten errors are shown, and any other requirements are counted once" with scenarios {
+  (names, ending) = each(
+    ("ABCDEFGHIJ", ""),
+    ("ABCDEFGHIJA", ""),
+    ("ABCDEFGHIJK", "\nand 1 more"),
+    ("ABCDEFGHIJKLAL", "\nand 2 more"),
+  )
+
+  first_ten = List.filled_by(10, at => {
+    requirement = "Show[{names[at..at + 1]}]"
+    "main.dp:{15 + at}:6: error: missing requirement {requirement}\n  show needs {requirement}"
+  })
+
+  expect_errors(showing(names), first_ten.join("\n") + ending)
+}

@@ -44,6 +44,12 @@ sort -r lines | cat - library > reversed.dp
 "$PROGRAM" compile reversed.dp | cmp - compiled.dp
 expect_output compiled.dp 50005000
 
+# Without its impls, it gets the first ten errors in the file, of four lines each, and a count.
+grep -v '^impl Weigh.T' many.dp > lacking.dp
+expect_failure lacking.dp 1 'lacking.dp:10015:19: error: missing requirement Weigh[T10]'
+[ "$(wc -l < err)" -eq 41 ]
+[ "$(tail -n 1 err)" = 'and 9990 more' ]
+
 { cat library; echo 'fn answer() -> Int = weigh(['; numbered 200000 '@,'; echo '])'; } > long.dp
 expect_output long.dp 20000100000
 

@@ -2,7 +2,7 @@
 import ./givens { Givens }
 import ./problems { Place }
 import ./rejections { Lack }
-import ./resolver { Derivation, Gap }
+import ./resolver { Derivation, Gap, missing_in }
 import ./syntax { Header }
 
 // `user` is what needs the record, such as the function that's called, and `record` is its code.
@@ -46,9 +46,13 @@ pub fn derived_impl(header: Header) -> Text {
 }
 
 pub fn lack(place: Place, user: Str, gap: Gap) -> Lack {
+  claim result.place == place and result.requirement == missing_in(gap).text()
+
   var details: List<Text> = ["{user} needs {gap.requirement.text()}"]
   var last: read Gap = gap
   while last.cause is some(cause) {
+    invariant missing_in(last) == missing_in(gap)
+
     details.push("{cause.header.text()} applies, but needs {cause.unmet.requirement.text()}")
     last = cause.unmet
   }

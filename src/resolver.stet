@@ -80,6 +80,12 @@ pub spec fn is_real(headers: [Header], givens: Givens, gap: Gap) -> Bool {
     and is_real(headers, givens, cause.unmet.value)
 }
 
+// The requirement at the end of the chain.
+pub spec fn missing_in(gap: Gap) -> Requirement {
+  cause = gap.cause else return gap.requirement
+  missing_in(cause.unmet.value)
+}
+
 pub spec fn supplies(assumption: Assumption, requirement: Requirement) -> Bool {
   assumption.interface == requirement.interface
     and requirement.subject is :variable(name)

@@ -5,7 +5,8 @@ import ./givens { Givens }
 import ./impl_table { Requirement }
 import ./names { Purpose }
 import ./problems { Place }
-import ./resolver { Derivation, is_sound }
+import ./rejections { Lack }
+import ./resolver { Derivation, Gap, is_real, is_sound, missing_in }
 import ./syntax { Assumption, Binding, Expr, Header }
 
 // The names that the compiler has added.
@@ -15,6 +16,16 @@ pub spec fn extends(later: Chosen, earlier: Chosen) -> Bool {
   every purpose, name in earlier { later.get(purpose) == name }
 }
 
+// The lacks that have been noted, by their declaration and their requirement.
+pub type Lacks = Map<(Int, Text), Lack>
+
+// What only grows as a program is translated.
+pub spec data Progress { chosen: Chosen, lacks: Lacks }
+
+pub spec fn follows(later: Progress, earlier: Progress) -> Bool {
+  extends(later.chosen, earlier.chosen) and every key, _ in earlier.lacks { later.lacks.has(key) }
+}
+
 // What a body is translated with.
 pub spec data Setting {
   overloaded: Map<Place, Use>,
@@ -22,6 +33,7 @@ pub spec data Setting {
   headers: List<Header>,
   givens: Givens,
   chosen: Chosen,
+  lacks: Lacks,
 }
 
 // The output is the source, part for part and in the same order, except at its overloaded uses.
@@ -104,7 +116,7 @@ pub spec fn is_value_of(use: Use, name: Expr, output: Expr, setting: Setting) ->
     return output.form is :field(record, method)
       and method == use.name
       and use.requirements.first() is some(wanted)
-      and is_record(record, wanted, setting.headers, setting.givens, setting.chosen)
+      and is_supplied(record, use.place, wanted, setting)
   }
 
   :lambda(parameters, body) = output.form else return false
@@ -124,7 +136,30 @@ pub spec fn is_value_of(use: Use, name: Expr, output: Expr, setting: Setting) ->
 // There's one for each of the use's requirements, in their order.
 pub spec fn are_records(use: Use, records: [Expr], setting: Setting) -> Bool {
   records.size == use.requirements.size and every at in 0..records.size {
-    is_record(records[at], use.requirements[at], setting.headers, setting.givens, setting.chosen)
+    is_supplied(records[at], use.place, use.requirements[at], setting)
+  }
+}
+
+// Either the code gets the record, or the declaration is noted as lacking what the record needs.
+pub spec fn is_supplied(code: Expr, place: Place, wanted: Requirement, setting: Setting) -> Bool {
+  is_record(code, wanted, setting.headers, setting.givens, setting.chosen) or any name: Text {
+    setting.lacks.has((place.declaration, name))
+      and is_missing_for(name, wanted, setting.headers, setting.givens)
+  }
+}
+
+// Whether the record can't be built, for want of the requirement that's written as `name`.
+pub spec fn is_missing_for(
+  name: Text,
+  wanted: Requirement,
+  headers: [Header],
+  givens: Givens,
+) -> Bool {
+  any gap: Gap {
+    gap.requirement == wanted
+      and is_real(headers, givens, gap)
+      and missing_in(gap).text() returns _
+      and missing_in(gap).text() == name
   }
 }
 

@@ -9,14 +9,14 @@ import ./impl_table { Requirement }
 import ./names { Names }
 import ./printer
 import ./problems { Place, nesting_limit }
-import ./rejections { Lack }
 import ./resolver { Derivation }
 import ./syntax {
   Arm, Assumption, Binding, DataType, Expr, Form, Function, Impl, Interface, Parameter, Signature,
   Typed,
 }
 import ./translation {
-  Chosen, Setting, are_records, are_rewritten, extends, is_given, is_record, is_rewritten, spells,
+  Chosen, Lacks, Progress, Setting, are_records, are_rewritten, extends, follows, is_given,
+  is_missing_for, is_rewritten, is_supplied, spells,
 }
 
 pub type Translator {
@@ -25,7 +25,7 @@ pub type Translator {
 
   // Each declaration's first lack of each requirement, in the order that they're found. A
   // declaration is translated from the top down.
-  pub readonly lacks: Map<(Int, Text), Lack> = Map(),
+  pub readonly lacks: Lacks = Map(),
 
   // These are about the declaration that's being translated.
   givens: Givens = Map(),
@@ -54,7 +54,7 @@ pub fn Translator.interface_record(edit self, interface: Interface) -> DataType 
 
 pub fn Translator.function(edit self, source: Function) -> Function {
   claim if succeeds {
-    is_rewritten(source.body, result.body, @setting(@names.chosen))
+    is_rewritten(source.body, result.body, @setting(@progress()))
   }
 
   signature = source.signature
@@ -138,28 +138,32 @@ fn Translator.assume(edit self, assumptions: [Assumption]) -> List<Typed> {
 }
 
 fn Translator.body(edit self, source: Function) -> Expr {
-  claim if succeeds { is_rewritten(source.body, result, @setting(@names.chosen)) }
+  claim if succeeds { is_rewritten(source.body, result, @setting(@progress())) }
 
   @overloaded = Map.of(checker.check_function(@definitions, source), use => (use.place, use))
   @rewrite(source.body)
 }
 
-// More names may be chosen afterward, so the claims below hold for any later choice of them.
-spec fn Translator.setting(self, chosen: Chosen) -> Setting {
+spec fn Translator.progress(self) -> Progress { Progress { chosen: @names.chosen, lacks: @lacks } }
+
+// More names may be chosen afterward, and more lacks noted, so the claims below hold for any later
+// progress.
+spec fn Translator.setting(self, progress: Progress) -> Setting {
   Setting {
     overloaded: @overloaded,
     globals: @definitions.globals,
     headers: @definitions.impls.headers,
     givens: @givens,
-    chosen,
+    chosen: progress.chosen,
+    lacks: progress.lacks,
   }
 }
 
 fn Translator.rewrite(edit self, expr: Expr) -> Expr {
-  claim extends(@names.chosen, old @names.chosen)
+  claim follows(@progress(), old @progress())
   claim if succeeds {
-    every later: Chosen {
-      if extends(later, @names.chosen) { is_rewritten(expr, result, @setting(later)) }
+    every later: Progress {
+      if follows(later, @progress()) { is_rewritten(expr, result, @setting(later)) }
     }
   }
 
@@ -185,10 +189,10 @@ fn Translator.rewrite(edit self, expr: Expr) -> Expr {
 }
 
 fn Translator.rewrite_each(edit self, items: [Expr]) -> List<Expr> {
-  claim extends(@names.chosen, old @names.chosen)
+  claim follows(@progress(), old @progress())
   claim if succeeds {
-    every later: Chosen {
-      if extends(later, @names.chosen) {
+    every later: Progress {
+      if follows(later, @progress()) {
         result.size == items.size
           and every at in 0..items.size { is_rewritten(items[at], result[at], @setting(later)) }
       }
@@ -199,10 +203,10 @@ fn Translator.rewrite_each(edit self, items: [Expr]) -> List<Expr> {
 }
 
 fn Translator.rewrite_bindings(edit self, bindings: [Binding]) -> List<Binding> {
-  claim extends(@names.chosen, old @names.chosen)
+  claim follows(@progress(), old @progress())
   claim if succeeds {
-    every later: Chosen {
-      if extends(later, @names.chosen) { are_rewritten(bindings, result, @setting(later)) }
+    every later: Progress {
+      if follows(later, @progress()) { are_rewritten(bindings, result, @setting(later)) }
     }
   }
 
@@ -210,10 +214,10 @@ fn Translator.rewrite_bindings(edit self, bindings: [Binding]) -> List<Binding> 
 }
 
 fn Translator.rewrite_arms(edit self, arms: [Arm]) -> List<Arm> {
-  claim extends(@names.chosen, old @names.chosen)
+  claim follows(@progress(), old @progress())
   claim if succeeds {
-    every later: Chosen {
-      if extends(later, @names.chosen) {
+    every later: Progress {
+      if follows(later, @progress()) {
         result.size == arms.size and every at in 0..arms.size {
           result[at].constructor == arms[at].constructor
             and result[at].names == arms[at].names
@@ -229,10 +233,10 @@ fn Translator.rewrite_arms(edit self, arms: [Arm]) -> List<Arm> {
 // A method is a field of its record. A function has to be given its records, so it's wrapped.
 fn Translator.rewrite_name(edit self, name: Expr) -> Expr {
   require name.form is :name(_)
-  claim extends(@names.chosen, old @names.chosen)
+  claim follows(@progress(), old @progress())
   claim if succeeds {
-    every later: Chosen {
-      if extends(later, @names.chosen) { is_rewritten(name, result, @setting(later)) }
+    every later: Progress {
+      if follows(later, @progress()) { is_rewritten(name, result, @setting(later)) }
     }
   }
 
@@ -269,10 +273,10 @@ fn Translator.rewrite_call(edit self, callee: Expr, arguments: [Expr]) -> Form {
 }
 
 fn Translator.records_for(edit self, use: Use) -> List<Expr> {
-  claim extends(@names.chosen, old @names.chosen)
+  claim follows(@progress(), old @progress())
   claim if succeeds {
-    every later: Chosen {
-      if extends(later, @names.chosen) { are_records(use, result, @setting(later)) }
+    every later: Progress {
+      if follows(later, @progress()) { are_records(use, result, @setting(later)) }
     }
   }
 
@@ -281,12 +285,10 @@ fn Translator.records_for(edit self, use: Use) -> List<Expr> {
 
 // `user` is what needs the record, for messages.
 fn Translator.record_for(edit self, place: Place, user: Str, requirement: Requirement) -> Expr {
-  claim extends(@names.chosen, old @names.chosen)
+  claim follows(@progress(), old @progress())
   claim if succeeds {
-    every later: Chosen {
-      if extends(later, @names.chosen) {
-        is_record(result, requirement, @definitions.impls.headers, @givens, later)
-      }
+    every later: Progress {
+      if follows(later, @progress()) { is_supplied(result, place, requirement, @setting(later)) }
     }
   }
 
@@ -299,6 +301,15 @@ fn Translator.record_for(edit self, place: Place, user: Str, requirement: Requir
 
 // If the record can't be built, this notes what it lacks and returns none.
 fn Translator.resolve(edit self, place: Place, user: Str, requirement: Requirement) -> Derivation? {
+  // Whatever is noted really is missing, at this place, and no earlier note is replaced.
+  claim every key, lack in @lacks {
+    (old @lacks).get(key) == lack
+      or (not (old @lacks).has(key)
+        and key == (place.declaration, lack.requirement)
+        and lack.place == place
+        and is_missing_for(lack.requirement, requirement, @definitions.impls.headers, @givens))
+  }
+
   match resolver.resolve(@definitions.impls, @givens, requirement) {
     :derived(derivation) => derivation
     :missing(gap) => {

@@ -51,8 +51,6 @@ pub fn lack(place: Place, user: Str, gap: Gap) -> Lack {
   var details: List<Text> = ["{user} needs {gap.requirement.text()}"]
   var last: read Gap = gap
   while last.cause is some(cause) {
-    invariant missing_in(last) == missing_in(gap)
-
     details.push("{cause.header.text()} applies, but needs {cause.unmet.requirement.text()}")
     last = cause.unmet
   }

@@ -62,3 +62,54 @@ NOTES.md names each of these, and they behave as it says.
 - An empty file, a folder, a link, a pipe, bad UTF-8, repeated declarations, and full or closed output.
 - Chains of a million operators, calls or fields, nesting near the limit, 10,000 derived records,
   1,000 type variables, 200,000 calls in one function, and values that are millions deep.
+
+## 2027-01-07, at 7a74c66
+One new bug was found. It's a cost in memory, and the program's result is right. The code hasn't
+changed since the review above, so its two bugs and its questions are still open.
+
+### Bug
+**A loop that passes an overloaded function as a value takes gigabytes, where megabytes would do.**
+
+    interface Show[a] { fn show(x: a) -> Text }
+    impl Show[Int] { fn show(x: Int) -> Text = int_to_text(x) }
+    fn line(x: a) -> Text where Show[a] = show(x) ++ "\n"
+    fn report(n: Int, text: Text, format: fn(Int) -> Text) -> Text =
+      if n == 0 then text else report(n - 1, text ++ format(n), line)
+    fn main() -> Text = report(40000, "", line)
+
+- **Right answer:** its 229 KB of text, in a few megabytes. The call is a tail call, and nothing can
+  use an earlier round's text again. With `fn line(x: Int) -> Text`, and no other change, it takes
+  14 MB. So overloading alone makes the difference, and "Limits" in NOTES.md names no such cost.
+- **What it did:** `run` printed the text, using 6 GB. 10,000 lines take 311 MB, and 20,000 take
+  1.5 GB. I stopped a run of 60,000 at 7 GB, which without the overloading still takes 14 MB.
+
+It's the same when each round puts `line` in a record's field, or passes a written
+`fn(x) => line(x)`, even if `line` isn't overloaded. Such a loop with no text to add to grows as well,
+to 1.1 GB in 4,000,000 rounds. Passing on `format`, or the method `show`, stays at 14 MB.
+
+### For the owner to decide
+- **Should a derived `less` take quadratic time if a recursive field isn't the last?** With
+  `type L = E | S(L, Int) derives Eq, Ord`, one `less` of two lists that differ in their innermost
+  item takes 2 s for 2,000 items, and 2 minutes for 15,000. With `S(Int, L)`, those 15,000 take 0.1 s.
+  The answer is right, and the cost follows from the rule that `equal` is asked before `less`, so I
+  don't count it as a bug. "Limits" doesn't name it.
+- **Should a run have a limit on memory?** The limit on recursion stops a plain endless recursion, at
+  about 1 GB. But this one, whose argument grows, had used 6 GB in under 2 s, with no error, when I
+  stopped it. I didn't try what happens once the memory runs out.
+
+      fn steps(n: Int, indent: Text) -> Text =
+        if n == 0 then "" else indent ++ steps(n - 1, indent ++ "  ")
+      fn main() -> Text = steps(-1, "")
+
+### What was tried, and found right
+- About 10,000 generated programs, against an interpreter written for this review. They had what
+  README.md says that the tests' programs lack: recursion, including at a changing type, and variant
+  types of their own. They also had derived impls, a method chosen by its result, a diamond of parents
+  and locals with the compiler's names. Every result agreed. The 1,032 that overflowed or divided by
+  zero gave the right line and column. Compiled twice, each still gave the same output and exit code.
+- Each of a program's 49 closing braces removed in turn, in 12 orders. The order never changed the error.
+- Programs that mix up type variables, name an added parameter, or overlap on function types. The
+  smallest Int, texts with joined emoji and invisible characters, and bad arguments.
+- A million nested records from a recursion, 3,000,000 nested closures, 6,000,000 overloaded tail
+  calls, 10,000 interfaces, 2,000 parents, 3,000 derived types that swap their variables, 200 derived
+  types of 200 constructors, and a text of 10,000,000 characters. Each took under 10 s.

@@ -33,3 +33,62 @@ test "a loop that passes a written function keeps no earlier round's" {
     `
   expect outcome_within(256 << 10, file) == "7"
 }
+
+// Each has the value of the Int at @. Some have an `f` of their own, or a field of that name.
+table Body    | template: Str {
+  item        | `match [0, @] { Nil => 0, Cons(_, r) => match r { Cons(i, _) => i, _ => 0 } }`
+  field       | `Box { f: @ }.f`
+  argument    | `same(@)`
+  callee      | `(fn() => @)()`
+  parameter   | `(fn(f: Int) => f)(@)`
+  bound       | `let f = @ in f`
+  bound_twice | `let f = 0 in let f = f + @ in f`
+  rebound     | `let n = @ in n`
+  let_body    | `let f = 0 in @`
+  after_let   | `(let n = 0 in n) + @`
+  condition   | `if !(@ != 1) then 1 else 0`
+  if_true     | `if True then @ else 0`
+  if_false    | `if False then 0 else @`
+  arm         | `match [0] { Cons(f, _) => f + @, _ => 0 }`
+  after_arm   | `match Nil { Cons(n, _) => n, Nil => @ }`
+  annotated   | `(@: Int)`
+  negated     | `-(-@) * 1`
+}
+
+// Each is a function that does what the one at @ does. The last round's, `f`, is in scope where
+// it's made, sometimes by another name, and is never called.
+table Maker | template: Str {
+  renamed   | `let other = f in @`
+  unnamed   | `let _ = f in @`
+  hidden    | `let m = f in let m = @ in fn(x) => m(x)`
+  matched   | `match [f] { Cons(other, _) => @, Nil => same }`
+  curried   | `(fn(other) => @)(f)`
+  inner     | `(fn() => let other = f in @)()`
+  stored    | `Box { f: @ }.f`
+  wrapped   | `let m = @ in let pass = apply in fn(x) => pass(m, x)`
+  method    | `let m = @ in let pass = itself in fn(x) => m(pass(x))`
+}
+
+type Bodies = List<Body> where it.size <= 3
+type Makers = List<Maker> where it.size <= 3
+
+test "a function value keeps the locals that it can use, and no earlier round" (
+  bodies: Bodies,
+  makers: Makers,
+) {
+  set_time_limit(120s)
+  var function = "n"
+  for body in bodies { function = body.template.replace("@", "({function})") }
+  function = "fn(x: Int) => {function}"
+  for maker in makers { function = maker.template.replace("@", "({function})") }
+  file = `
+    record Box[a] { f: a }
+    interface Itself[a] { fn itself(x: a) -> a }
+    impl Itself[Int] { fn itself(x: Int) -> Int = x }
+    fn same(x: a) -> a = x
+    fn apply(f: fn(a) -> a, x: a) -> a where Itself[a] = f(itself(x))
+    fn go(n: Int, f: fn(Int) -> Int) -> Int = if n == 0 then f(0) else go(n - 1, @)
+    fn main() -> Text = int_to_text(go(1000, same))
+    `
+  expect outcome_within(64 << 10, file.replace("@", function)) == "1"
+}

@@ -24,6 +24,8 @@
 11. Every requirement that I'm told about really is missing, at the place that's given.
 12. When I get the list, every record that can't be built has its requirement shown or counted, and
     none twice.
+13. A function value keeps alive only the locals that its body can name, so a loop that passes one
+    doesn't grow with its rounds. It keeps the whole of each, even if it reads just one field.
 
 ## Other rules
 - The printed program is in the source language, less interfaces, impls, `where` and `derives`.

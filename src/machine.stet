@@ -3,6 +3,7 @@
 // The language has no loops, so recursion goes as deep as a list is long. The machine therefore
 // keeps its own stack, on which a call in tail position takes no room.
 import ./builtins { Builtin }
+import ./captures { Captures }
 import ./problems { Place }
 import ./syntax { Arm, Expr, Operator, Program, wildcard }
 
@@ -20,8 +21,12 @@ type Value =
 
 type Built { constructor: Text, fields: List<Value> }
 type Closure { parameters: List<Text>, body: Expr, scope: Scope }
-type Local { name: Text, meaning: Value, outer: Scope }
-type Scope = Frozen<Local>?
+type Scope = Frozen<Locals>?
+
+// The running function's own locals come first, from the innermost out, and then those it captured.
+type Locals =
+  | bound(name: Text, meaning: Value, outer: Scope)
+  | captured(names: Frozen<List<Text>>, meanings: List<Value>)
 
 // An expression that's being evaluated, with the values of the operands that are done.
 type Frame { expr: Expr, scope: Scope, operands: List<Value> = [] }
@@ -34,17 +39,24 @@ type Globals = Map<Text, Value>
 // Returns what `main` returns.
 pub fn run(program: Program, stack_limit: Int = default_stack_limit) -> Text {
   globals = globals_of(program)
+  captured = captures.find(program)
   :closure(main) = globals["main"] else panic("main is a function")
   var stack: List<Frame> = [Frame { expr: main.body, scope: none }]
   loop {
-    if stack[stack.size - 1].next_operand() is some(operand) {
-      if stack.size >= stack_limit { fail operand.expr.place.problem("the recursion is too deep") }
-      stack.push(operand)
+    top = stack.size - 1
+    if stack[top].next_operand() is some(operand) {
+      if stack.size >= stack_limit { fail operand.place.problem("the recursion is too deep") }
+      if simple_value(operand, stack[top].scope, globals) is some(value) {
+        stack[top].receive(value)
+      } else {
+        stack.push(Frame { expr: operand, scope: stack[top].scope })
+      }
+
       continue
     }
 
     frame = stack.pop() else panic("the stack isn't empty")
-    match frame.finish(globals) {
+    match frame.finish(globals, captured) {
       :continue_with(next) => stack.push(next)
       :value(value) if stack.is_empty() => return value.text()
       :value(value) => stack[stack.size - 1].receive(value)
@@ -75,9 +87,9 @@ fn globals_of(program: Program) -> Globals {
 }
 
 // The next part to evaluate before this frame can finish. Parts go from left to right.
-fn Frame.next_operand(self) -> Frame? {
+fn Frame.next_operand(self) -> read Expr? {
   done = @operands.size
-  expr: Expr? = match @expr.form {
+  match @expr.form {
     :number(_) | :string(_) | :name(_) | :lambda(_, _) | :annotated(_, _) => none
     :list(items) => items.get(done)
     :record(_, bindings) | :let_in(bindings, _) => bindings.get(done)?.value
@@ -94,8 +106,16 @@ fn Frame.next_operand(self) -> Frame? {
       else => none
     }
   }
+}
 
-  Frame { expr: try expr, scope: @scope }
+// The value of a literal or a name. Most operands are these, and they need no frame.
+fn simple_value(expr: Expr, scope: Scope, globals: Globals) -> Value? {
+  match expr.form {
+    :number(value) => :number(value)
+    :string(value) => string(value)
+    :name(name) => look_up(scope, name) else globals[name]
+    else => none
+  }
 }
 
 fn Frame.receive(edit self, take value: Value) {
@@ -106,12 +126,11 @@ fn Frame.receive(edit self, take value: Value) {
   @operands.push(value)
 }
 
-fn Frame.finish(self, globals: Globals) -> Outcome {
+fn Frame.finish(self, globals: Globals, captured: Captures) -> Outcome {
   place = @expr.place
   match @expr.form {
-    :number(value) => :value(:number(value))
-    :string(value) => :value(string(value))
-    :name(name) => :value(look_up(@scope, name) else globals[name])
+    :number(_) | :string(_) | :name(_) =>
+      :value(simple_value(@expr, @scope, globals) else panic("these are simple"))
     :list(_) => :value(linked_list(@operands))
     :record(_, bindings) => {
       var fields = Map<Text, Value>()
@@ -120,7 +139,8 @@ fn Frame.finish(self, globals: Globals) -> Outcome {
     }
     :field(_, name) => :value(@operands[0].field(name))
     :call(_, _) => call(@operands[0], @operands[1..])
-    :lambda(parameters, body) => :value(closure(parameters.map(each => each.name), body, @scope))
+    :lambda(parameters, body) =>
+      :value(closure(parameters.map(each => each.name), body, narrowed(@scope, captured[place])))
     :let_in(_, inner) | :annotated(inner, _) => @then(inner)
     :if_else(_, if_true, if_false) => if @operands[0].is_true() {
       @then(if_true)
@@ -197,17 +217,41 @@ fn operate(place: Place, operator: Operator, left: Value, right: Value) -> Value
 
 fn bind(outer: Scope, names: [Text], values: [Value]) -> Scope {
   var scope = outer
-  for at, name in names {
-    scope = Frozen.of(Local { name, meaning: values[at], outer: scope })
-  }
+  for at, name in names { scope = Frozen.of(Locals.bound(name, values[at], scope)) }
 
   scope
 }
 
-fn look_up(scope: Scope, name: Str) -> Value? {
-  var local = try scope
-  while local.name != name { local = try local.outer }
-  local.meaning
+// A scope with just these locals, so that a function value keeps nothing else alive. The names are
+// in the scope's order, so one pass finds them all.
+fn narrowed(scope: Scope, wanted: Frozen<List<Text>>) -> Scope {
+  if wanted.is_empty() { return none }
+  var kept = List<Value>(), rest: read Scope = scope
+  kept.reserve(wanted.size)
+  while kept.size < wanted.size and rest is some(:bound(name, meaning, outer)) {
+    if name == wanted[kept.size] { kept.push(meaning) }
+    rest = outer
+  }
+
+  if rest is some(:captured(names, meanings)) {
+    for at, name in names {
+      if kept.size == wanted.size { break }
+      if name == wanted[kept.size] { kept.push(meanings[at]) }
+    }
+  }
+
+  Frozen.of(Locals.captured(wanted, kept))
+}
+
+fn look_up(scope: Scope, wanted: Str) -> Value? {
+  var rest: read Scope = scope
+  while rest is some(:bound(name, meaning, outer)) {
+    if name == wanted { return meaning }
+    rest = outer
+  }
+
+  some(:captured(names, meanings)) = rest else return none
+  meanings[try names.find_where(name => name == wanted)]
 }
 
 fn string(take text: Text) -> Value { :string(Frozen.of(text)) }

@@ -1,4 +1,5 @@
-// How much memory a running program keeps.
+// How much memory a running program keeps, and how much it copies.
+import sim
 import tasks
 import ./compiler
 import ./machine
@@ -7,7 +8,7 @@ import ./machine
 fn outcome_within(memory: Int, file: Str) -> Text {
   program = compiler.compile_file(file).program
   tasks.isolated(limits: tasks.Limits { memory }, () => {
-    machine.run(program) catch problem { "error: {problem.message}" }
+    machine.run(program, stack_limit: 20_000) catch problem { "error: {problem.message}" }
   })
 }
 
@@ -91,4 +92,34 @@ test "a function value keeps the locals that it can use, and no earlier round" (
     fn main() -> Text = int_to_text(go(1000, same))
     `
   expect outcome_within(64 << 10, file.replace("@", function)) == "1"
+}
+
+test "an endless recursion whose text grows reaches the limit on recursion" {
+  file = `
+    fn steps(n: Int, indent: Text) -> Text =
+      if n == 0 then "" else indent ++ steps(n - 1, indent ++ "  ")
+    fn main() -> Text = steps(-1, "")
+    `
+  expect outcome_within(20 << 20, file) == "error: the recursion is too deep"
+}
+
+// Every byte that's copied is first allocated, so this bounds the time that copying takes.
+fn expect_output(file: Str, output: Str, max_allocated: Int) {
+  program = compiler.compile_file(file).program
+  var printed = ""
+  expect sim.bytes_allocated(() => printed = machine.run(program)) <= max_allocated
+  expect printed == output
+}
+
+test "showing a long list doesn't copy its text for each item" {
+  set_time_limit(120s)
+  file = `
+    interface Show[a] { fn show(x: a) -> Text }
+    impl Show[Int] { fn show(x: Int) -> Text = int_to_text(x) }
+    type L = E | C(Int, L) derives Show
+    fn upto(n: Int, rest: L) -> L = if n == 0 then rest else upto(n - 1, C(n, rest))
+    fn main() -> Text = show(upto(10000, E))
+    `
+  opens = List.filled_by(10_000, at => "C({at + 1}, ").join("")
+  expect_output(file, opens + "E" + ")".repeat(10_000), max_allocated: 100 << 20)
 }

@@ -123,3 +123,28 @@ test "showing a long list doesn't copy its text for each item" {
   opens = List.filled_by(10_000, at => "C({at + 1}, ").join("")
   expect_output(file, opens + "E" + ")".repeat(10_000), max_allocated: 100 << 20)
 }
+
+type Side = front | back
+type Step { side: Side, size: u8, is_long: Bool }
+type Steps = List<Step> where 1 <= it.size <= 3
+
+// This also bounds the memory of a recursion that keeps every version of the text.
+test "building a text from either end allocates in proportion to its length" (steps: Steps) {
+  set_time_limit(120s)
+  var grown = "t", before = "", after = ""
+  for at, Step { side, size, is_long } in steps {
+    piece = "{at}".repeat(Int(size) * if is_long { 20 } else { 1 })
+    match side {
+      :front => (grown, before) = ("(\"{piece}\" ++ {grown})", piece + before)
+      :back => (grown, after) = ("({grown} ++ \"{piece}\")", after + piece)
+    }
+  }
+
+  start = "-".repeat(50_000)
+  file = """
+    fn grow(n: Int, t: Text) -> Text = if n == 0 then t else grow(n - 1, {grown})
+    fn main() -> Text = grow(500, "{start}")
+    """
+  output = before.repeat(500) + start + after.repeat(500)
+  expect_output(file, output, max_allocated: 500 * 4000 + 8 * output.size)
+}

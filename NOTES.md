@@ -26,6 +26,7 @@
     none twice.
 13. A function value keeps alive only the locals that its body can name, so a loop that passes one
     doesn't grow with its rounds. It keeps the whole of each, even if it reads just one field.
+14. Building a text with `++`, from either end, takes time roughly in proportion to its length.
 
 ## Other rules
 - The printed program is in the source language, less interfaces, impls, `where` and `derives`.

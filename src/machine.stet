@@ -5,6 +5,7 @@
 import ./builtins { Builtin }
 import ./captures { Captures }
 import ./problems { Place }
+import ./ropes { Rope }
 import ./syntax { Arm, Expr, Operator, Program, wildcard }
 
 // This stops an endless recursion before it has used up the computer's memory.
@@ -12,7 +13,7 @@ const default_stack_limit = 5_000_000
 
 type Value =
   | number(Int)
-  | string(Frozen<Text>)
+  | string(Rope)
   | built(Frozen<Built>)
   | record(Frozen<Map<Text, Value>>)
   | closure(Frozen<Closure>)
@@ -49,7 +50,7 @@ pub fn run(program: Program, stack_limit: Int = default_stack_limit) -> Text {
       if simple_value(operand, stack[top].scope, globals) is some(value) {
         stack[top].receive(value)
       } else {
-        stack.push(Frame { expr: operand, scope: stack[top].scope })
+        stack.push(Frame { expr: copy operand, scope: stack[top].scope_for_operand() })
       }
 
       continue
@@ -58,7 +59,7 @@ pub fn run(program: Program, stack_limit: Int = default_stack_limit) -> Text {
     frame = stack.pop() else panic("the stack isn't empty")
     match frame.finish(globals, captured) {
       :continue_with(next) => stack.push(next)
-      :value(value) if stack.is_empty() => return value.text()
+      :value(value) if stack.is_empty() => return value.rope().text()
       :value(value) => stack[stack.size - 1].receive(value)
     }
   }
@@ -106,6 +107,11 @@ fn Frame.next_operand(self) -> read Expr? {
       else => none
     }
   }
+}
+
+// An operator needs no locals after its right operand, so a deep recursion there doesn't keep them.
+fn Frame.scope_for_operand(edit self) -> Scope {
+  if @expr.form is :binary(_, _, _) and @operands.size == 1 { @scope.take() } else { @scope }
 }
 
 // The value of a literal or a name. Most operands are these, and they need no frame.
@@ -174,8 +180,9 @@ fn call(callee: Value, arguments: [Value]) -> Outcome {
     })
     :constructor(name) => :value(built(name, arguments))
     :builtin(:int_to_text) => :value(string("{arguments[0].int()}"))
-    :builtin(:text_equal) => :value(truth(arguments[0].text() == arguments[1].text()))
-    :builtin(:text_less) => :value(truth(arguments[0].text() < arguments[1].text()))
+    :builtin(:text_equal) =>
+      :value(truth(ropes.are_equal(arguments[0].rope(), arguments[1].rope())))
+    :builtin(:text_less) => :value(truth(ropes.is_less(arguments[0].rope(), arguments[1].rope())))
     else => panic("only a function is called")
   }
 }
@@ -198,7 +205,7 @@ fn operate(place: Place, operator: Operator, left: Value, right: Value) -> Value
 
   exact = match operator {
     :either | :both => panic("these don't evaluate both operands")
-    :join => return string(left.text() + right.text())
+    :join => return :string(ropes.join(left.rope(), right.rope()))
     :equal => return truth(left.int() == right.int())
     :unequal => return truth(left.int() != right.int())
     :less => return truth(left.int() < right.int())
@@ -254,7 +261,7 @@ fn look_up(scope: Scope, wanted: Str) -> Value? {
   meanings[try names.find_where(name => name == wanted)]
 }
 
-fn string(take text: Text) -> Value { :string(Frozen.of(text)) }
+fn string(take text: Text) -> Value { :string(ropes.flat(text)) }
 
 fn truth(holds: Bool) -> Value {
   built(if holds { "True" } else { "False" }, [])
@@ -279,9 +286,9 @@ fn Value.int(self) -> Int {
   value
 }
 
-fn Value.text(self) -> Str {
+fn Value.rope(self) -> read Rope {
   :string(value) = self else panic("the checker saw that this is a Text")
-  value.value
+  value
 }
 
 fn Value.is_true(self) -> Bool {

@@ -124,3 +124,33 @@ done
 } > ring.dp
 expect_output ring.dp 'C1(End(1))'
 [ "$("$PROGRAM" compile ring.dp | grep -c '^# Derived: impl Ord.* where Ord\[a\]$')" = 1001 ]
+
+# src/memory.tests bounds the memory of smaller runs like these.
+cat > report.dp <<'END'
+interface Show[a] { fn show(x: a) -> Text }
+impl Show[Int] { fn show(x: Int) -> Text = int_to_text(x) }
+fn line(x: a) -> Text where Show[a] = show(x) ++ "\n"
+fn report(n: Int, text: Text, format: fn(Int) -> Text) -> Text =
+  if n == 0 then text else report(n - 1, text ++ format(n), line)
+fn main() -> Text = report(1000000, "", line) ++ "0"
+END
+seq 1000000 -1 0 > expected
+"$PROGRAM" run report.dp | cmp - expected
+
+cat > indent.dp <<'END'
+fn steps(n: Int, indent: Text) -> Text =
+  if n == 0 then "" else indent ++ steps(n - 1, indent ++ "  ")
+fn main() -> Text = steps(-1, "")
+END
+expect_failure indent.dp 4 'the recursion is too deep'
+
+cat derivable - > list.dp <<'END'
+type L = E | C(Int, L) derives Show
+fn upto(n: Int, rest: L) -> L = if n == 0 then rest else upto(n - 1, C(n, rest))
+fn opens(i: Int, n: Int, text: Text) -> Text =
+  if i > n then text else opens(i + 1, n, text ++ "C(" ++ int_to_text(i) ++ ", ")
+fn closes(n: Int, text: Text) -> Text = if n == 0 then text else closes(n - 1, text ++ ")")
+fn agrees(n: Int) -> Bool = text_equal(show(upto(n, E)), closes(n, opens(1, n, "") ++ "E"))
+fn main() -> Text = show(upto(2, E)) ++ (if agrees(1000000) then " same" else " different")
+END
+expect_output list.dp 'C(1, C(2, E)) same'

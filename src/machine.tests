@@ -69,3 +69,15 @@ test "a run may have just as many unfinished expressions as the limit" {
   expect number("-".repeat(98) + "1") == "1"
   expect number("-".repeat(99) + "1") == "error: the recursion is too deep"
 }
+
+test "a text may have 1,000,000,000 bytes, and no more" {
+  // Each é is two bytes.
+  most = `
+    let ten = fn(t) => t ++ t ++ t ++ t ++ t ++ t ++ t ++ t ++ t ++ t in
+    let most = ten(ten(ten(ten(ten(ten(ten(ten("ééééé")))))))) in
+    `
+  expect outcome(most + ` yes_no(text_less("" ++ most ++ "", "z"))`) == "no"
+  for joined in [`most ++ "x"`, `"x" ++ most`, "most ++ most"] {
+    expect outcome("{most} let _ = {joined} in \"\"") == "error: the text is too long"
+  }
+}

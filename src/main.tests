@@ -281,3 +281,12 @@ test "ten errors are shown, and any other requirements are counted once" with sc
 
   expect_errors(showing(names), first_ten.join("\n") + ending)
 }
+
+test "a join of over 1,000,000,000 bytes ends the run at its operator" with scenarios {
+  grow = "fn grow(n: Int, t: Text) -> Text = if n == 0 then t else grow(n - 1, t ++ t)"
+  with_tool(() => {
+    input = "{grow}\nfn main() -> Text = let t = grow(30, \"x\") in \"ok\""
+    expect run_command("run -", input)
+      == CommandResult { exit_code: 4, stderr: "-:1:72: error: the text is too long\n" }
+  })
+}

@@ -1,6 +1,9 @@
 // The texts of a running program. A long one is a tree that shares its parts with the texts that it
 // was joined from, so neither `++` nor keeping those texts costs more as it grows.
 
+// The most bytes that a join may give.
+const max_size = 1_000_000_000
+
 // A text of up to this many bytes is in one piece, and so is most of a longer one. That keeps
 // comparing and printing about as fast as they'd be without the tree.
 const piece_size = 4096
@@ -13,6 +16,7 @@ const end_growth = 8
 pub type Rope = empty | flat(Frozen<Text>) | joined(Frozen<Node>)
 
 type Node { size: Size, front: Rope, middle: Rope, back: Rope }
+  claim @size <= max_size
 
 pub fn flat(take text: Text) -> Rope { :flat(Frozen.of(text)) }
 

@@ -205,7 +205,9 @@ fn operate(place: Place, operator: Operator, left: Value, right: Value) -> Value
 
   exact = match operator {
     :either | :both => panic("these don't evaluate both operands")
-    :join => return :string(ropes.join(left.rope(), right.rope()))
+    :join => return :string(
+      ropes.join(left.rope(), right.rope()) else fail place.problem("the text is too long")
+    )
     :equal => return truth(left.int() == right.int())
     :unequal => return truth(left.int() != right.int())
     :less => return truth(left.int() < right.int())

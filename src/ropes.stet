@@ -17,6 +17,7 @@ pub type Rope = empty | flat(Frozen<Text>) | joined(Frozen<Node>)
 
 type Node { size: Size, front: Rope, middle: Rope, back: Rope }
   claim @size <= max_size
+  claim @size == @front.size() + @middle.size() + @back.size()
 
 pub fn flat(take text: Text) -> Rope { :flat(Frozen.of(text)) }
 
@@ -30,8 +31,14 @@ pub fn Rope.size(self) -> Size {
 
 pub fn Rope.text(self) -> Text { text_of_both(self, :empty) }
 
-pub fn join(left: Rope, right: Rope) -> Rope {
-  if left.size() + right.size() <= piece_size { return flat(text_of_both(left, right)) }
+// Returns none if the result would be too long.
+pub fn join(left: Rope, right: Rope) -> Rope? {
+  claim (result is none) == (left.size() + right.size() > 1_000_000_000)
+  claim if result is some(both) { both.size() == left.size() + right.size() }
+
+  size = left.size() + right.size()
+  if size > max_size { return none }
+  if size <= piece_size { return flat(text_of_both(left, right)) }
 
   // The shorter goes inside the longer, so a text is only nested in one that's twice as long.
   if left.size() >= right.size() {
@@ -43,6 +50,9 @@ pub fn join(left: Rope, right: Rope) -> Rope {
 
 // An end that has no room for the piece moves into the middle, which has larger ends.
 fn append(rope: Rope, piece: Rope, room: Int) -> Rope {
+  proved require rope.size() + piece.size() <= max_size
+  claim result.size() == rope.size() + piece.size()
+
   :joined(parts) = rope else return node(:empty, rope, piece)
   if parts.back.size() + piece.size() <= room {
     node(parts.front, parts.middle, gathered(parts.back, piece))
@@ -52,6 +62,9 @@ fn append(rope: Rope, piece: Rope, room: Int) -> Rope {
 }
 
 fn prepend(piece: Rope, rope: Rope, room: Int) -> Rope {
+  proved require piece.size() + rope.size() <= max_size
+  claim result.size() == piece.size() + rope.size()
+
   :joined(parts) = rope else return node(piece, rope, :empty)
   if piece.size() + parts.front.size() <= room {
     node(gathered(piece, parts.front), parts.middle, parts.back)
@@ -62,6 +75,8 @@ fn prepend(piece: Rope, rope: Rope, room: Int) -> Rope {
 
 // Only the outermost ends are small enough to copy at every join.
 fn gathered(left: Rope, right: Rope) -> Rope {
+  proved require left.size() + right.size() <= max_size
+
   if left.size() + right.size() <= end_size {
     flat(text_of_both(left, right))
   } else {
@@ -74,6 +89,8 @@ fn packed(end: Rope) -> Rope {
 }
 
 fn node(take front: Rope, take middle: Rope, take back: Rope) -> Rope {
+  proved require front.size() + middle.size() + back.size() <= max_size
+
   :joined(Frozen.of(Node { size: front.size() + middle.size() + back.size(), front, middle, back }))
 }
 
@@ -86,6 +103,8 @@ fn text_of_both(left: Rope, right: Rope) -> Text {
 }
 
 fn Rope.add_to(self, edit text: Text) {
+  claim text.size == (old text).size + @size()
+
   match self {
     :empty => {}
     :flat(piece) => text.add(piece.value)

@@ -5,6 +5,8 @@ fn Rope.depth(self) -> Int {
   1 + max(parts.front.depth(), max(parts.middle.depth(), parts.back.depth()))
 }
 
+fn joined(left: Rope, right: Rope) -> Rope { join(left, right) else panic("it fits") }
+
 // Mostly one letter, so that texts which were joined differently begin alike or are equal.
 fn random_text(edit rng: random.Rng) -> Text {
   most = [0, 3, end_size, piece_size, 3 * piece_size][rng.below(5)]
@@ -23,8 +25,8 @@ test "joined texts read and compare as plain ones do" (seed: u64) {
     (first, first_text) = texts[rng.below(texts.size)]
     (second, second_text) = texts[rng.below(if rng.chance(0.7) { 10 } else { texts.size })]
     both = [
-      (join(first, second), first_text + second_text),
-      (join(second, first), second_text + first_text),
+      (joined(first, second), first_text + second_text),
+      (joined(second, first), second_text + first_text),
     ]
     for (rope, text) in both {
       expect rope.text() == text and rope.size() == text.size
@@ -47,12 +49,12 @@ test "a text that's grown from its ends stays shallow, and in order" {
   for round in 0..if size < piece_size { 20_000 } else { 2000 } {
     piece = "{round}" + "-".repeat(size)
     if at_front {
-      rope = join(flat(piece), rope)
+      rope = joined(flat(piece), rope)
       before.push(piece)
     }
 
     if at_back {
-      rope = join(rope, flat(piece))
+      rope = joined(rope, flat(piece))
       after.add(piece)
     }
   }

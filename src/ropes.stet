@@ -19,6 +19,17 @@ type Node { size: Size, front: Rope, middle: Rope, back: Rope }
   claim @size <= max_size
   claim @size == @front.size() + @middle.size() + @back.size()
 
+// What a tree stands for.
+pub spec fn Rope.bytes(self) -> [u8] {
+  claim result.size == @size()
+
+  match self {
+    :empty => []
+    :flat(text) => text.bytes
+    :joined(parts) => parts.front.bytes() + parts.middle.bytes() + parts.back.bytes()
+  }
+}
+
 pub fn flat(take text: Text) -> Rope { :flat(Frozen.of(text)) }
 
 pub fn Rope.size(self) -> Size {
@@ -29,12 +40,16 @@ pub fn Rope.size(self) -> Size {
   }
 }
 
-pub fn Rope.text(self) -> Text { text_of_both(self, :empty) }
+pub fn Rope.text(self) -> Text {
+  claim result.bytes == @bytes()
+
+  text_of_both(self, :empty)
+}
 
 // Returns none if the result would be too long.
 pub fn join(left: Rope, right: Rope) -> Rope? {
-  claim (result is none) == (left.size() + right.size() > 1_000_000_000)
-  claim if result is some(both) { both.size() == left.size() + right.size() }
+  claim (result is none) == (left.bytes().size + right.bytes().size > 1_000_000_000)
+  claim if result is some(both) { both.bytes() == left.bytes() + right.bytes() }
 
   size = left.size() + right.size()
   if size > max_size { return none }
@@ -51,7 +66,7 @@ pub fn join(left: Rope, right: Rope) -> Rope? {
 // An end that has no room for the piece moves into the middle, which has larger ends.
 fn append(rope: Rope, piece: Rope, room: Int) -> Rope {
   proved require rope.size() + piece.size() <= max_size
-  claim result.size() == rope.size() + piece.size()
+  claim result.bytes() == rope.bytes() + piece.bytes()
 
   :joined(parts) = rope else return node(:empty, rope, piece)
   if parts.back.size() + piece.size() <= room {
@@ -63,7 +78,7 @@ fn append(rope: Rope, piece: Rope, room: Int) -> Rope {
 
 fn prepend(piece: Rope, rope: Rope, room: Int) -> Rope {
   proved require piece.size() + rope.size() <= max_size
-  claim result.size() == piece.size() + rope.size()
+  claim result.bytes() == piece.bytes() + rope.bytes()
 
   :joined(parts) = rope else return node(piece, rope, :empty)
   if piece.size() + parts.front.size() <= room {
@@ -103,7 +118,7 @@ fn text_of_both(left: Rope, right: Rope) -> Text {
 }
 
 fn Rope.add_to(self, edit text: Text) {
-  claim text.size == (old text).size + @size()
+  claim text.bytes == (old text).bytes + @bytes()
 
   match self {
     :empty => {}

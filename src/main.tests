@@ -290,3 +290,31 @@ test "a join of over 1,000,000,000 bytes ends the run at its operator" with scen
       == CommandResult { exit_code: 4, stderr: "-:1:72: error: the text is too long\n" }
   })
 }
+
+test "a reserved word that's used as a name is reported at that word" with scenarios {
+  expect_errors(
+    `record Token { type: Int, text: Text }` + "\n{hello}",
+    "main.dp:1:16: error: expected a field, in lower case, but found `type`",
+  )
+}
+
+test "a reserved word in an impl isn't taken for its open brace" with scenarios {
+  file = `
+    interface Show[a] { fn show(x: a) -> Text }
+    record Row { id: Int }
+    impl Show[Row] {
+      fn show(record: Row) -> Text = int_to_text(record.id)
+    }
+    fn main() -> Text = "ok"
+    `
+  expect_errors(file, "main.dp:4:11: error: expected a name, in lower case, but found `record`")
+}
+
+test "a brace that's left open before a type is still reported" with scenarios {
+  file = `
+    record Token { kind: Int,
+    type Kind = Word | Number
+    fn main() -> Text = "ok"
+    `
+  expect_errors(file, "main.dp:1:14: error: this `\{` isn't closed")
+}

@@ -296,3 +296,66 @@ test "a damaged declaration gets the same error at the same word, wherever it is
     expect verdict(lines) == when_last
   }
 }
+
+const declaring_words: List<Text> = ["type", "record", "interface", "impl"]
+
+// Each @ is a name.
+const places_for_names: List<Text> = [
+  `record R { @: Int, @: @ }`,
+  "type T[@] = T(@, List[@])",
+  `interface I[@] { fn @(@: a, @: a) -> @ fn g(x: a) -> @ }`,
+  `impl I[List[@]] where I[@] { fn f(@: Int) -> Int = @ fn g() -> Int = r.@ }`,
+  "fn @(@: Int, @: Int) -> Int = @",
+  "fn f() -> Int = let @ = @ in let @ = fn(@, @: Int) => @ in @.@(@, [@, @], (@: Int)).@",
+  "fn f() -> Int = if @ then @ < @ || !@ else -@ * @ ++ @",
+  `fn f() -> Int = match @ { Cons(@, @) => R { @: @, @: @ }, _ => @ }`,
+
+  // These lack a comma too.
+  `record R { x: Int @: Int }`,
+  "fn f(x: Int @: Int) -> Int = 1",
+  "fn f() -> Int = [g(1) @]",
+]
+
+test "a word that begins declarations gets the error that `where` does, in any place for a name" {
+  set_time_limit(120s)
+  template = places_for_names[each(0..places_for_names.size)]
+  parts = template.split('@').list()
+  for at in 1..parts.size {
+    // The word is the first mistake, and may be used again after that.
+    (before, after) = (parts[..at].join("x"), parts[at..].join("@"))
+    for next in ["", "type A = B", `fn main() -> Text = ""`] {
+      expected = verdict(["type Z = Z", "{before}where{after.replace("@", "x")}", next])
+      for word in declaring_words {
+        for later in ["x", word] {
+          line = "{before}{word}{after.replace("@", later)}"
+          expect verdict(["type Z = Z", line, next])
+            == "{expected.cut_text(" of ").0.replace("`where`", "`{word}`")} of {line}"
+        }
+      }
+    }
+  }
+}
+
+test "a declaration with a wrong name, or none, is told so wherever it is" {
+  for (broken, wanted, found, column) in [
+    ("type shape = A | B", "a type's name", "found `shape`", 6),
+    ("type = A | B", "a type's name", "found `=`", 6),
+    ("type match = A", "a type's name", "found `match`", 6),
+    (`record { x: Int }`, "a record's name", "found `\{`", 8),
+    ("interface", "an interface's name", "the declaration ends here", 10),
+    (`impl[a] Show[a] {}`, "an interface's name", "found `[`", 5),
+  ] {
+    error = "expected {wanted}, with a capital, but {found}, at column {column} of {broken}"
+    for other in [
+      "type A = B",
+      "type A = B(Int)",
+      `record R {}`,
+      "fn f() -> Int = x",
+      "fn f() -> Int = 1",
+      `fn f() -> Text = "("`,
+      "fn f() -> Int = [1]",
+    ] {
+      expect verdict([other, broken]) == error and verdict([broken, other]) == error
+    }
+  }
+}

@@ -101,7 +101,8 @@
 
 ## Limits
 - Line breaks mean nothing, so a declaration that leaves a brace open takes in the functions after
-  it, and text that doesn't begin with a keyword joins what's before it. A lone missing `}` is
+  it, and text that doesn't begin with a keyword joins what's before it. So does a declaration with
+  no name, such as `type = A`, if the one before is unfinished. A lone missing `}` or name is
   reported in the same way in any order. But with a second syntax error, the order can decide which
   is reported, and a misspelled keyword is worded differently at the top of the file.
 - Types and records aren't shared, so a short program can take 2^n of time and memory. That happens

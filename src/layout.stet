@@ -1,6 +1,6 @@
 // Where a text's tokens and declarations begin and end, for claims. `lexer.tokenize` and
 // `source.split` are proved to agree.
-import ./lexer { is_long_symbol, word_characters }
+import ./lexer { is_long_symbol, keywords, word_characters }
 
 // Where reading begins, which is after any byte order mark.
 pub spec fn text_start(text: [u8]) -> Int {
@@ -62,36 +62,63 @@ pub spec fn next_token(text: [u8], at: Int) -> Int {
   if 0 <= at < text.size { gap_end(text, token_end(text, at), false) } else { text.size }
 }
 
-// The text of each declaration from the token at `at` on. The first began at `start`, and has
-// `open` braces open so far.
-pub spec fn declarations_from(text: [u8], start: Int, at: Int, open: Int) -> [[u8]] {
+// What matters about a declaration's tokens so far. Brackets are of all three kinds.
+pub spec data Seen { open_braces: Int = 0, open_brackets: Int = 0, could_end: Bool = false }
+
+pub spec fn Seen.and_then(self, spelling: [u8]) -> Seen {
+  open_brackets = @open_brackets + brackets_opened(spelling)
+  is_operand = is_name(spelling) or is_literal(spelling) or brackets_opened(spelling) < 0
+  Seen {
+    open_braces: @open_braces + braces_opened(spelling),
+    open_brackets,
+    could_end: open_brackets <= 0 and is_operand,
+  }
+}
+
+// The text of each declaration from the token at `at` on. The first began at `start`, and `seen` is
+// about its tokens before `at`.
+pub spec fn declarations_from(text: [u8], start: Int, at: Int, seen: Seen) -> [[u8]] {
   require 0 <= start <= at <= text.size
   decreases text.size - at
 
   if at == text.size { return [] }
   next = next_token(text, at)
-  still_open = open + braces_opened(spelling_at(text, at))
-  if next == text.size or starts_declaration(text, next, still_open) {
-    [text[start..token_end(text, at)]] + declarations_from(text, next, next, 0)
+  now_seen = seen.and_then(spelling_at(text, at))
+  if next == text.size or starts_declaration(text, next, now_seen) {
+    [text[start..token_end(text, at)]] + declarations_from(text, next, next, Seen {})
   } else {
-    declarations_from(text, start, next, still_open)
+    declarations_from(text, start, next, now_seen)
   }
 }
 
 pub spec fn declarations(file: [u8]) -> [[u8]] {
   first = gap_end(file, text_start(file), false)
-  declarations_from(file, first, first, 0)
+  declarations_from(file, first, first, Seen {})
 }
 
 pub spec fn braces_opened(spelling: [u8]) -> Int {
   if spelling == "\{" { 1 } else if spelling == "}" { -1 } else { 0 }
 }
 
-pub spec fn starts_declaration(text: [u8], at: Int, open: Int) -> Bool {
+pub spec fn brackets_opened(spelling: [u8]) -> Int {
+  if spelling == "(" or spelling == "[" { return 1 }
+  if spelling == ")" or spelling == "]" { -1 } else { braces_opened(spelling) }
+}
+
+pub spec fn is_literal(spelling: [u8]) -> Bool {
+  spelling.size > 0 and spelling[0] is '"' | '0'..='9'
+}
+
+pub spec fn is_name(spelling: [u8]) -> Bool {
+  spelling.size > 0
+    and spelling[0] is 'a'..='z' | 'A'..='Z' | '_'
+    and not any keyword in keywords { spelling == keyword.bytes }
+}
+
+pub spec fn starts_declaration(text: [u8], at: Int, seen: Seen) -> Bool {
   word = spelling_at(text, at)
-  word == "type"
-    or word == "record"
-    or word == "interface"
-    or word == "impl"
-    or (word == "fn" and open <= 0 and spelling_at(text, next_token(text, at)) != "(")
+  next = spelling_at(text, next_token(text, at))
+  if word == "fn" { return seen.open_braces <= 0 and next != "(" }
+  (word == "type" or word == "record" or word == "interface" or word == "impl")
+    and (seen.could_end or is_name(next))
 }

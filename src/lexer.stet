@@ -13,7 +13,8 @@ pub type Kind =
 
 pub data Token { kind: Kind, spelling: Text, offset: Size }
 
-const keywords = words("else extends fn if impl in interface let match record then type where _")
+pub const keywords =
+  words("else extends fn if impl in interface let match record then type where _")
 
 fn words(text: Str) -> List<Text> { text.words().map(word => copy word) }
 

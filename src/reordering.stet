@@ -1,7 +1,7 @@
 // The proof that a declaration is cut out of a file in the same way, whatever is around it.
 import ./layout {
-  braces_opened, character_end, declarations_from, gap_end, next_token, spelling_at,
-  starts_declaration, string_end, token_end,
+  Seen, character_end, declarations_from, gap_end, next_token, spelling_at, starts_declaration,
+  string_end, token_end,
 }
 
 // After any byte order mark, the file is these blocks, with a line break between each two.
@@ -18,24 +18,25 @@ pub spec fn joined(blocks: [Text]) -> [u8] {
 }
 
 // Whether some lines can be moved by themselves. Either they're just spaces and comments, or they
-// begin a declaration and their last one leaves no brace open. They needn't be valid otherwise.
+// begin a declaration whatever is before them, and their last one leaves no brace open. They
+// needn't be valid otherwise.
 pub spec fn is_whole(block: [u8]) -> Bool {
   first = gap_end(block, 0, false)
-  begins_afresh(block, first) and ends_closed(block, first, 0)
+  begins_afresh(block, first) and ends_closed(block, first, Seen {})
 }
 
 pub spec fn begins_afresh(text: [u8], at: Int) -> Bool {
-  at == text.size or starts_declaration(text, at, 0)
+  at == text.size or starts_declaration(text, at, Seen {})
 }
 
-// Whether no brace is open at the end, if `open` are at the token at `at`.
-pub spec fn ends_closed(block: [u8], at: Int, open: Int) -> Bool {
+// Whether no brace is open at the end, if `seen` is about the tokens before the one at `at`.
+pub spec fn ends_closed(block: [u8], at: Int, seen: Seen) -> Bool {
   require 0 <= at <= block.size
   decreases block.size - at
 
-  if at == block.size { return open <= 0 }
-  still_open = if starts_declaration(block, at, open) { 0 } else { open }
-  ends_closed(block, next_token(block, at), still_open + braces_opened(spelling_at(block, at)))
+  if at == block.size { return seen.open_braces <= 0 }
+  before = if starts_declaration(block, at, seen) { Seen {} } else { seen }
+  ends_closed(block, next_token(block, at), before.and_then(spelling_at(block, at)))
 }
 
 // Two files that are made of the same blocks have the same declarations.
@@ -61,7 +62,7 @@ spec fn declarations_after(text: [u8], at: Int) -> [[u8]] {
   require 0 <= at <= text.size
 
   first = gap_end(text, at, false)
-  declarations_from(text, first, first, 0)
+  declarations_from(text, first, first, Seen {})
 }
 
 // The declarations that each block would have as a file of its own.
@@ -92,8 +93,8 @@ proof fn cut_by_blocks(file: [u8], offset: Int, blocks: [Text]) {
   first = gap_end(block, 0, false)
   same_gap(file, offset, block, 0, false)
   if first < block.size {
-    same_start(file, offset, block, first, 0)
-    same_declarations(file, offset, block, first, first, 0)
+    same_start(file, offset, block, first, Seen {})
+    same_declarations(file, offset, block, first, first, Seen {})
   }
 }
 
@@ -113,35 +114,36 @@ spec fn in_file(file: [u8], offset: Int, block: [u8], at: Int) -> Int {
   if at < block.size { offset + at } else { gap_end(file, offset + block.size, false) }
 }
 
-proof fn same_declarations(file: [u8], offset: Int, block: [u8], start: Int, at: Int, open: Int) {
+proof fn same_declarations(file: [u8], offset: Int, block: [u8], start: Int, at: Int, seen: Seen) {
   require has_lines(file, offset, block), 0 <= start <= at < block.size
   require begins_afresh(file, in_file(file, offset, block, block.size))
-  require ends_closed(block, at, open), open == 0 or not starts_declaration(block, at, open)
+  require ends_closed(block, at, seen), seen == Seen {} or not starts_declaration(block, at, seen)
   decreases block.size - at
 
-  claim declarations_from(file, offset + start, offset + at, open)
-    == declarations_from(block, start, at, open) + declarations_after(file, offset + block.size)
+  claim declarations_from(file, offset + start, offset + at, seen)
+    == declarations_from(block, start, at, seen) + declarations_after(file, offset + block.size)
 
   same_token(file, offset, block, at)
   next = next_token(block, at)
-  still_open = open + braces_opened(spelling_at(block, at))
-  prove ends_closed(block, next, still_open)
+  now_seen = seen.and_then(spelling_at(block, at))
+  prove ends_closed(block, next, now_seen)
   if next < block.size {
-    same_start(file, offset, block, next, still_open)
-    if starts_declaration(block, next, still_open) {
-      same_declarations(file, offset, block, next, next, 0)
+    same_start(file, offset, block, next, now_seen)
+    if starts_declaration(block, next, now_seen) {
+      same_declarations(file, offset, block, next, next, Seen {})
     } else {
-      same_declarations(file, offset, block, start, next, still_open)
+      same_declarations(file, offset, block, start, next, now_seen)
     }
   }
 }
 
-// What follows the block begins a declaration, so it isn't a `(` that would change a last `fn`.
-proof fn same_start(file: [u8], offset: Int, block: [u8], at: Int, open: Int) {
+// What follows the block begins a declaration, so it isn't a `(` that would change a last `fn`, or
+// a name that would change a last `type`.
+proof fn same_start(file: [u8], offset: Int, block: [u8], at: Int, seen: Seen) {
   require has_lines(file, offset, block), 0 <= at < block.size
   require begins_afresh(file, in_file(file, offset, block, block.size))
 
-  claim starts_declaration(file, offset + at, open) == starts_declaration(block, at, open)
+  claim starts_declaration(file, offset + at, seen) == starts_declaration(block, at, seen)
 
   same_token(file, offset, block, at)
 }

@@ -17,3 +17,8 @@ test "a file may have a byte order mark, blank lines, and several declarations o
 test "a part of a declaration isn't whole" {
   claim not is_whole("impl C[A] \{") and not is_whole("fn(x) => x") and not is_whole("}")
 }
+
+test "a declaration is whole with a reserved word for a field, but not without its own name" {
+  claim is_whole(`record R { type: Int }`) and is_whole("fn f() -> A = r.type")
+  claim is_whole("type shape = A") and not is_whole("type = A")
+}

@@ -11,23 +11,22 @@ pub fn split(file: Str) -> List<Piece> {
   claim result.map(piece => piece.text) == layout.declarations(file)
 
   tokens = lexer.tokenize(file, start_of(file))
-  var pieces = List<Piece>(), first = 0, open_braces = 0
+  var pieces = List<Piece>(), first = 0, seen = Seen {}
   for at, token in tokens {
     invariant 0 <= first <= at and offset_of(file, tokens, first) <= offset_of(file, tokens, at)
     invariant pieces.map(piece => piece.text) + layout.declarations_from(
       file,
       offset_of(file, tokens, first),
       offset_of(file, tokens, at),
-      open_braces,
+      seen.meaning(),
     ) == layout.declarations(file)
 
-    if token.spelling == "\{" { open_braces += 1 }
-    if token.spelling == "}" { open_braces -= 1 }
-    if at + 1 == tokens.size or starts_declaration(tokens[at + 1..], open_braces) {
+    seen.add(token.spelling)
+    if at + 1 == tokens.size or starts_declaration(tokens[at + 1..], seen) {
       start = tokens[first].offset
       pieces.push(Piece { text: file[start..token.offset + token.spelling.size], start })
       first = at + 1
-      open_braces = 0
+      seen = Seen {}
     }
   }
 
@@ -39,13 +38,40 @@ fn start_of(file: Str) -> Size {
   if file.starts_with("\u{feff}") { 3 } else { 0 }
 }
 
-// `fn` also starts a method, which is in braces, and a function's value or type, which has no name.
-fn starts_declaration(tokens: [lexer.Token], open_braces: Int) -> Bool {
+// What matters about a declaration's tokens so far. Brackets are of all three kinds.
+type Seen { open_braces: Int = 0, open_brackets: Int = 0, could_end: Bool = false }
+
+spec fn Seen.meaning(self) -> layout.Seen {
+  layout.Seen { open_braces: @open_braces, open_brackets: @open_brackets, could_end: @could_end }
+}
+
+fn Seen.add(edit self, spelling: Str) {
+  claim @meaning() == (old self).meaning().and_then(spelling)
+
+  if spelling == "\{" { @open_braces += 1 }
+  if spelling == "}" { @open_braces -= 1 }
+  is_closing = spelling is ")" | "]" | "}"
+  if spelling is "(" | "[" | "\{" { @open_brackets += 1 }
+  if is_closing { @open_brackets -= 1 }
+  is_literal = spelling[0] is '"' | '0'..='9'
+  @could_end = @open_brackets <= 0 and (is_closing or is_literal or is_name(spelling))
+}
+
+fn starts_declaration(tokens: [lexer.Token], seen: Seen) -> Bool {
   match tokens[0].spelling {
-    "type" | "record" | "interface" | "impl" => true
-    "fn" => open_braces <= 0 and tokens.get(1)?.spelling != "("
+    // Otherwise the word is being used as a name, and the parser will say so.
+    "type" | "record" | "interface" | "impl" =>
+      seen.could_end or (tokens.get(1) is some(next) and is_name(next.spelling))
+    // It also starts a method, in braces, and a function's value or type, which has no name.
+    "fn" => seen.open_braces <= 0 and tokens.get(1)?.spelling != "("
     else => false
   }
+}
+
+fn is_name(spelling: Str) -> Bool {
+  claim result == layout.is_name(spelling)
+
+  spelling[0] is 'a'..='z' | 'A'..='Z' | '_' and not lexer.keywords.has(spelling)
 }
 
 // The compiler numbers the declarations in the order of their texts.

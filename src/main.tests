@@ -318,3 +318,32 @@ test "a brace that's left open before a type is still reported" with scenarios {
     `
   expect_errors(file, "main.dp:1:14: error: this `\{` isn't closed")
 }
+
+const shows_ints = `
+  interface Show[a] { fn show(x: a) -> Text }
+  impl Show[Int] { fn show(x: Int) -> Text = int_to_text(x) }
+  `
+
+test "no annotation is suggested if no impl could fit" with scenarios {
+  expect_errors(
+    "{shows_ints}\nfn main() -> Text = show([]) ++ show(True)",
+    `
+      main.dp:3:21: error: missing requirement Show[List[?]]
+        show needs Show[List[?]]
+      main.dp:3:33: error: missing requirement Show[Bool]
+        show needs Show[Bool]
+      `,
+  )
+}
+
+test "an annotation is suggested if an impl could fit" with scenarios {
+  lists = `impl Show[List[Int]] { fn show(x: List[Int]) -> Text = "list" }`
+  expect_errors(
+    "{shows_ints}\n{lists}\nfn main() -> Text = show([])",
+    `
+      main.dp:4:21: error: missing requirement Show[List[?]]
+        show needs Show[List[?]]
+        nothing says what type ? is, so add an annotation such as ([]: List[Int])
+      `,
+  )
+}

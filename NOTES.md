@@ -69,6 +69,9 @@
 - A requirement is reported once, at the first place that lacks it. Two are the same if they read the
   same after "missing requirement". One with a type variable or a `?` in it counts once for each
   declaration. An impl with all its methods is one declaration, and so is a type with its `derives`.
+- A requirement with a `?` gets the advice to add an annotation only if some impl's type, or some
+  record that the declaration assumes or has through parents, fits it for some types in place of its
+  `?`s. That impl's own `where` clause doesn't matter. Two `?`s that have to be one type get one.
 - At most ten are shown. A last line counts any others, as in `and 25 more`.
 - An impl that lacks something still counts as there, so its users get no error for that.
 - Nesting too deeply once the records are passed counts as something else that's wrong. For that, a

@@ -2,7 +2,7 @@
 import random
 import ./compiler
 
-// If any type in place of an unknown one would fit an impl below, one of these does.
+// If any type in place of an unknown one would fit a record or a part of a head, one of these does.
 const annotations: List<Text> = ["Int", "Bool", "a", "b", "List[Int]", "List[Bool]"]
 
 const heads: List<Text> = [
@@ -61,7 +61,7 @@ test "an annotation is suggested just when some annotation makes the call compil
   for subject in subjects {
     _ = compiler.compile(with_call(impls, clause, subject, "any()", "any()")) catch rejection {
       :missing([lack]) = rejection else panic("only the call is wrong")
-      could_help = annotations.any(u => {
+      could_help = (if subject == "u" { annotations + heads } else { annotations }).any(u => {
         annotations.first_items(if subject.contains("v") { annotations.size } else { 1 }).any(v => {
           compiles(with_call(impls, clause, subject, "(any(): {u})", "(any(): {v})"))
         })

@@ -1,5 +1,7 @@
 // Puts the resolver's answers into words.
 import ./givens { Givens }
+import ./heads
+import ./impl_table { ImplTable, Requirement }
 import ./problems { Place }
 import ./rejections { Lack }
 import ./resolver { Derivation, Gap, missing_in }
@@ -45,7 +47,7 @@ pub fn derived_impl(header: Header) -> Text {
   }
 }
 
-pub fn lack(place: Place, user: Str, gap: Gap) -> Lack {
+pub fn lack(place: Place, user: Str, gap: Gap, impls: ImplTable, at_hand: Givens) -> Lack {
   claim result.place == place and result.requirement == missing_in(gap).text()
 
   var details: List<Text> = ["{user} needs {gap.requirement.text()}"]
@@ -58,10 +60,18 @@ pub fn lack(place: Place, user: Str, gap: Gap) -> Lack {
   missing = last.requirement
   if missing.subject is :variable(_) {
     details.push("add {missing.text()} to this declaration's `where` clause")
-  } else if missing.subject.has_unknown() {
+  } else if missing.subject.has_unknown() and could_be_met(missing, impls, at_hand) {
     details.push("nothing says what type ? is, so add an annotation such as ([]: List[Int])")
   }
 
   is_generic = missing.subject.has_unknown() or not missing.subject.variables().is_empty()
   Lack { place, requirement: missing.text(), is_generic, details }
+}
+
+// Whether an impl or a record at hand would fit, for some types in place of the unknowns. A record
+// at hand is for a type variable, so it only fits an unknown by itself.
+fn could_be_met(missing: Requirement, impls: ImplTable, at_hand: Givens) -> Bool {
+  Requirement { interface, subject } = missing
+  impls.headers.any(each => each.interface == interface and heads.could_match(each.head, subject))
+    or (subject is :unknown(_) and at_hand.any((given, _) => given.interface == interface))
 }

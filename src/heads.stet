@@ -24,6 +24,30 @@ pub fn matches(head: Type, subject: Type) -> Bool {
   true
 }
 
+// Whether the head would match, for some types in place of the subject's unknowns.
+pub fn could_match(head: Type, subject: Type) -> Bool {
+  var patterns = Map<Int, Type>()
+  narrow_unknowns(head, subject, edit patterns)
+}
+
+// An unknown is one type wherever it appears, so `patterns` has what each has to fit so far.
+fn narrow_unknowns(head: Type, subject: Type, edit patterns: Map<Int, Type>) -> Bool {
+  :named(name, parts) = head else return true
+  if subject is :unknown(number) {
+    narrower = common_type(patterns.get(number) else head, head) else return false
+    patterns[number] = narrower
+    return true
+  }
+
+  :named(subject_name, arguments) = subject else return false
+  if name != subject_name or parts.size != arguments.size { return false }
+  for at, part in parts {
+    if not narrow_unknowns(part, arguments[at], edit patterns) { return false }
+  }
+
+  true
+}
+
 // Returns a type that both heads apply to, if there's one.
 pub fn common_type(first: Type, second: Type) -> Type? {
   claim if result is some(common) { fits(first, common) and fits(second, common) }

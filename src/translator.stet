@@ -313,7 +313,7 @@ fn Translator.resolve(edit self, place: Place, user: Str, requirement: Requireme
   match resolver.resolve(@definitions.impls, @givens, requirement) {
     :derived(derivation) => derivation
     :missing(gap) => {
-      lack = explanations.lack(place, user, gap)
+      lack = explanations.lack(place, user, gap, @definitions.impls, @givens)
       key = (place.declaration, lack.requirement)
       if not @lacks.has(key) { @lacks[key] = lack }
       none

@@ -8,7 +8,7 @@ import ./problems { Place }
 import ./ropes { Rope }
 import ./syntax { Arm, Expr, Operator, Program, wildcard }
 
-// This stops an endless recursion before it has used up the computer's memory.
+// This stops an endless recursion, at under 2 GB unless each call keeps much data of its own.
 const default_stack_limit = 5_000_000
 
 type Value =

@@ -1,42 +1,40 @@
 # Notes
 
-## Open questions about the spec
-- Should a function value that reads one field of a record keep only that field? Rule 13 has it keep
-  only what it can still use, and I took that to mean the locals that it names, each of them whole.
-  So a loop still grows if each round's function names a record that holds the last round's function.
-  Reading the field first, with a `let`, avoids that.
-
 ## Rules that must always hold
-1. Every overloaded call gets the one implementation that applies to its type, or the record that
-   its caller was given.
-2. A call that can't get one is rejected, and I'm told a requirement that really is missing.
-3. Two implementations that could apply to the same type are refused, and two that couldn't aren't.
-4. Reordering my declarations changes neither the compiled program, nor what it prints, nor why it's
-   rejected, apart from the syntax errors under "Limits". A list of missing requirements shows or
-   counts the same ones, but their order, their places and the ten shown follow the file.
-5. The compiled program has no overloading left, is well typed, and computes what my source means.
-6. The search for an implementation always ends.
-7. Each record that's passed is explained, by steps that are true and that lead to that record.
-8. A derived impl's `where` clause is enough for its fields and parents, asks for nothing that they
-   don't need, and working it out always ends.
-9. A derived impl computes what "Deriving" says, whatever names my program uses.
-10. Every rule for written impls holds for derived ones.
-11. Every requirement that I'm told about really is missing, at the place that's given.
-12. When I get the list, every record that can't be built has its requirement shown or counted, and
-    none twice.
-13. A function value keeps alive only what it can still use, so the memory of a loop that passes one
-    doesn't grow with its rounds.
-14. Building a text with `++`, from either end, takes time roughly in proportion to its length.
+1. **Dispatch.** Every overloaded call gets the one implementation that applies to its type, or the
+   record that its caller was given. The search for it always ends.
+2. **Missing requirements.** A call that can't get a record is rejected. Every requirement that I'm
+   told about really is missing, at the place that's given. When I get the list, every record that
+   can't be built has its requirement shown or counted, and none twice.
+3. **Overlaps.** Two implementations that could apply to the same type are refused, and two that
+   couldn't aren't.
+4. **Reordering.** Reordering my declarations changes neither the compiled program, nor what it
+   prints, nor why it's rejected, apart from the syntax errors under "Limits". A list of missing
+   requirements shows or counts the same ones, but their order, their places and the ten shown follow
+   the file.
+5. **Meaning.** The compiled program has no overloading left, is well typed, and computes what my
+   source means.
+6. **Explanations.** Each record that's passed is explained, by steps that are true and that lead to
+   that record.
+7. **Derived clauses.** A derived impl's `where` clause is enough for its fields and parents, asks
+   for nothing that they don't need, and working it out always ends.
+8. **Derived impls.** A derived impl computes what "Deriving" says, whatever names my program uses,
+   and every rule for written impls holds for it.
+9. **Function values.** A function value keeps alive only the locals that it names, so the memory of
+   a loop that passes one doesn't grow with its rounds. It keeps each of them whole, even if it reads
+   only one field. So a loop does grow if each round's function names a record that holds the last
+   round's function. Reading the field first, with a `let`, avoids that.
+10. **Joining texts.** Building a text with `++`, from either end, takes time roughly in proportion
+    to its length.
 
 ## Other rules
-- The printed program is in the source language, less interfaces, impls, `where` and `derives`.
 - A more specific impl never wins over a general one. They overlap, whatever their `where` clauses.
-- Unless missing requirements are all that's wrong, only the first error is reported, which may be
-  one of them. Declarations are checked in the order of their texts, and not of the file.
+- A program that gets just one error gets the first that's found, which may be a missing requirement.
+  Declarations are checked in the order of their texts, and not of the file.
 - A missing `}` is reported at the `{` that's left open, unless a word that can't come there, such as
   a `)`, is met first.
-- The output has data types, then interfaces' records, then impls' builders, then functions. The
-  source's comments and layout are dropped.
+- The output has data types, then interfaces' records, then impls' builders, then functions. It has
+  no `where` or `derives`, and the source's comments and layout are dropped.
 - A name that the compiler adds gets a suffix, such as `_2`, if the source has that word anywhere.
   A derived method's own locals, such as `x` and `y1`, don't need one.
 - Where a `where` clause leads to a record by several routes, the shortest is used, and of those the
@@ -49,8 +47,8 @@
   before one of its fields is read.
 - Types and interfaces share one set of names, and functions and methods another. A local may hide
   a function or a method. A match can't have an arm that nothing reaches.
-- Evaluation is strict and from left to right. `/` rounds toward zero. Overflow, division by zero
-  and more than 5,000,000 unfinished expressions end a run with an error. Tail calls don't count.
+- Evaluation is strict and from left to right. `/` rounds toward zero. Overflow and division by
+  zero end a run with an error. Tail calls don't count toward the limit on recursion.
 - A text's escapes are `\n`, `\t`, `\"` and `\\`, and it can't hold other control characters, or
   marks that change the direction of text.
 - A comment runs to the next line feed, so a carriage return alone doesn't end it. A byte order mark
@@ -60,26 +58,25 @@
   route. A list's items and a run of `let`s aren't.
 
 ## Missing requirements
-- If they're all that's wrong, `compile` and `run` list them together, with no blank line between.
-  That covers calls, functions used as values, impls' parents and derived fields.
+- The list covers calls, functions used as values, impls' parents and derived fields. `compile` and
+  `run` print the same one, with no blank line between its errors.
 - Each record that can't be built gives one error, for the first thing that it lacks. So a call that
   needs two records can give two, but `Show[Pair[Bool, Text]]` stops at `Show[Bool]`.
-- They're listed from the top of the file down. Those at one place are in the order of the `where`
-  clause, of the interface's parents, or of the checks under "Deriving".
-- A requirement is reported once, at the first place that lacks it. Two are the same if they read the
-  same after "missing requirement". One with a type variable or a `?` in it counts once for each
-  declaration. An impl with all its methods is one declaration, and so is a type with its `derives`.
+- Errors at one place are in the order of the `where` clause, of the interface's parents, or of the
+  checks under "Deriving".
+- Two requirements are the same if they read the same after "missing requirement". One with a type
+  variable or a `?` in it counts once for each declaration. An impl with all its methods is one
+  declaration, and so is a type with its `derives`.
 - A requirement with a `?` gets the advice to add an annotation only if some impl's type, or some
   record that the declaration assumes or has through parents, fits it for some types in place of its
   `?`s. That impl's own `where` clause doesn't matter. Two `?`s that have to be one type get one.
-- At most ten are shown. A last line counts any others, as in `and 25 more`.
 - An impl that lacks something still counts as there, so its users get no error for that.
 - Nesting too deeply once the records are passed counts as something else that's wrong. For that, a
   record that can't be built is taken to nest as `show_Int()` does.
 
 ## Deriving
-- A type or a record may end with `derives` and one or more interfaces, in any order, none twice.
-  Elsewhere `derives` is an ordinary name.
+- The interfaces after `derives` may come in any order, but none twice. Anywhere but at the end of a
+  type or a record, `derives` is an ordinary name.
 - The program declares the interface, with any parents and just this method, whatever its variable
   and parameters are called. Anything else gets "NAME can't be derived", and the reason.
   - `Eq`: `equal(x: a, y: a) -> Bool`
@@ -98,7 +95,7 @@
   the interface's name after `derives`, and its details name the constructor or the record's field.
   Parents are checked before fields, and a field's `Ord` before its `Eq`.
 - Derived impls are checked and printed after written ones, in the order of their `derives` list.
-  Each builder's comment begins with a line such as `# Derived: impl Ord[Tree[a]] where Ord[a]`.
+  The `# Derived:` line is the first of its builder's comment.
 - A type with 1,000 constructors, or a record with 200 fields, derives all three in about a second.
   A type's number of fields doesn't run into the limit on nesting.
 

@@ -1,4 +1,4 @@
-import ./author
+import ./testing/author
 import ./parser
 
 // Checks the body of `fn f(x: a, p: Pair[Int, a]) -> Int`.

@@ -1,4 +1,4 @@
-import ./helpers { header_of, type_of }
+import ./testing/helpers { header_of, type_of }
 
 fn clause_text(clause: [Assumption]) -> Text { clause.map(each => each.text()).join(", ") }
 

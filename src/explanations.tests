@@ -1,5 +1,5 @@
 import ./compiler
-import ./helpers { header_of, type_of }
+import ./testing/helpers { header_of, type_of }
 import ./impl_table { ImplTable, Requirement }
 import ./types { Type }
 

@@ -1,4 +1,4 @@
-import ./helpers { header_of, type_of }
+import ./testing/helpers { header_of, type_of }
 
 fn shared_by(first: Str, second: Str) -> Text {
   var impls = ImplTable()

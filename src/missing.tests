@@ -1,6 +1,6 @@
 // Compares the list of missing requirements with a model, on generated programs.
 import random
-import ./author
+import ./testing/author
 import ./compiler
 import ./source
 import ./types { Type }

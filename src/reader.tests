@@ -1,11 +1,11 @@
 // Reads a compiled program's explanations as a person would. Each step has to be true of the
 // source, and following the steps has to lead to the record that the code beside them passes.
-import ./author
+import ./testing/author
 import ./compiler
-import ./helpers { type_of }
+import ./testing/helpers { type_of }
 import ./parser
 import ./printer
-import ./samples { Need, Sample, Sort }
+import ./testing/samples { Need, Sample, Sort }
 import ./syntax { DataType, Expr, Function }
 import ./types { Type }
 

@@ -1,4 +1,4 @@
-import ./author
+import ./testing/author
 
 // The proof is only about whole blocks, so it would say little if ordinary declarations weren't.
 test "a valid program's declarations are whole, with or without comments around them" {

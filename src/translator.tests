@@ -1,7 +1,7 @@
-import ./author
+import ./testing/author
 import ./compiler
 import ./machine
-import ./meaning
+import ./testing/interpreter
 import ./source
 import ./syntax { Program }
 
@@ -33,7 +33,7 @@ test "a compiled program computes what its source means, and so does its text" (
   printed = source.split(compiled.text).map(piece => piece.text)
   read_back = compiler.compile(printed).program
   for name in author.case_names {
-    meant = meaning.outcome(sample, name)
+    meant = interpreter.outcome(sample, name)
     expect outcome(compiled.program, declarations, name) == meant
     expect outcome(read_back, printed, name) == meant
   }

@@ -1,6 +1,6 @@
-import ./parser
-import ./syntax { Header }
-import ./types { Type }
+import ../parser
+import ../syntax { Header }
+import ../types { Type }
 
 pub fn type_of(text: Str) -> Type {
   parser.parse(["fn f() -> {text} = 0"]).functions[0].signature.returns

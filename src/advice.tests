@@ -1,6 +1,7 @@
 // Compares the advice to add an annotation with what annotations really do, on generated programs.
 import random
 import ./compiler
+import ./testing/snippets { idle_main, show_interface, stub_impl }
 
 // If any type in place of an unknown one would fit a record or a part of a head, one of these does.
 const annotations: List<Text> = ["Int", "Bool", "a", "b", "List[Int]", "List[Bool]"]
@@ -28,12 +29,12 @@ const clauses: List<Text> = ["", "where Show[a]", "where Loud[b]", "where Other[
 // No impl has a `where` clause, so a call compiles if any impl or record fits it.
 fn with_call(impls: [Text], clause: Str, subject: Str, u: Str, v: Str) -> List<Text> {
   impls + [
-    `interface Show[t] { fn show(x: t) -> Text }`,
+    show_interface("t"),
     `interface Loud[t] extends Show[t] {}`,
     `interface Other[t] {}`,
     "type Pair[a, b] = Pair(a, b)",
     "fn any() -> a = any()",
-    `fn main() -> Text = ""`,
+    idle_main,
     "fn f(x: a, y: b) -> Text {clause} = let u = {u} in let v = {v} in show({subject})",
   ]
 }
@@ -47,11 +48,7 @@ test "an annotation is suggested just when some annotation makes the call compil
   set_time_limit(120s)
   var rng = random.new(seed), impls = List<Text>()
   for head in rng.sample(heads, rng.below(4)) {
-    impl = if rng.chance(0.2) {
-      "impl Other[{head}] \{}"
-    } else {
-      "impl Show[{head}] \{ fn show(x: {head}) -> Text = \"\" }"
-    }
+    impl = if rng.chance(0.2) { "impl Other[{head}] \{}" } else { stub_impl("Show", head) }
 
     // One that overlaps another is left out.
     if compiles(with_call(impls + [impl], "where Show[a]", "x", "1", "1")) { impls.push(impl) }

@@ -1,4 +1,4 @@
-import ./testing/helpers { header_of, type_of }
+import ./testing/snippets { header_of, type_of }
 
 fn clause_text(clause: [Assumption]) -> Text { clause.map(each => each.text()).join(", ") }
 

@@ -3,11 +3,10 @@ import sim
 import tasks
 import ./lexer
 import ./machine
+import ./testing/snippets { show_int, show_interface }
 
-const library = `
-  interface Show[a] { fn show(x: a) -> Text }
+const library = "{show_interface()}\n{show_int}\n" + `
   interface Loud[a] extends Show[a] { fn shout(x: a) -> Text }
-  impl Show[Int] { fn show(x: Int) -> Text = int_to_text(x) }
   impl Loud[Int] { fn shout(x: Int) -> Text = show(x) ++ "!" }
   impl Show[List[a]] where Show[a] {
     fn show(xs: List[a]) -> Text = match xs { Nil => ".", Cons(x, rest) => show(x) ++ show(rest) }

@@ -1,4 +1,5 @@
 import ./parser
+import ./testing/snippets { show_interface }
 
 fn definitions_of(declarations: [Text]) -> Definitions { Definitions(parser.parse(declarations)) }
 
@@ -38,10 +39,8 @@ test "types have to be well formed" {
   expect complaint(["fn f(g: fn(Int[a]) -> a) -> a = 1"]) == "Int takes 0 types, but is given 1"
 }
 
-const show = `interface Show[a] { fn show(x: a) -> Text }`
-
 test "a method is a function that assumes its interface" {
-  method = definitions_of([show]).globals["show"]
+  method = definitions_of([show_interface()]).globals["show"]
   expect method.role == :method and method.term.text() == "fn(a) -> Text"
   expect method.assumptions == [Assumption { interface: "Show", variable: "a" }]
 }
@@ -65,7 +64,7 @@ test "mistakes in interfaces and where clauses" {
       "a method can't have a `where` clause of its own",
     ),
   ] {
-    expect complaint([show, declaration]) == message
+    expect complaint([show_interface(), declaration]) == message
   }
 }
 
@@ -95,7 +94,7 @@ test "mistakes in impls" {
       "a method can't have a `where` clause of its own",
     ),
   ] {
-    expect complaint([show, "impl {declaration}"]) == message
+    expect complaint([show_interface(), "impl {declaration}"]) == message
   }
 }
 

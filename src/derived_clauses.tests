@@ -3,6 +3,7 @@
 import random
 import ./compiler
 import ./types { Type }
+import ./testing/snippets { derivable_interfaces, idle_main, impl_header, stub_impl }
 
 // An interface, and the position of the variable that it's assumed of.
 type Assumed = (Text, Int)
@@ -12,12 +13,6 @@ type Impls = Map<(Text, Text), List<Assumed>>
 
 // Every type has these variables, which aren't in alphabetical order.
 const variables: List<Text> = ["b", "a"]
-
-const interfaces: List<Text> = [
-  `interface Eq[t] { fn equal(x: t, y: t) -> Bool }`,
-  `interface Ord[t] extends Eq[t] { fn less(x: t, y: t) -> Bool }`,
-  `interface Show[t] { fn show(x: t) -> Text }`,
-]
 
 // A type that has one case is written as a record.
 type Declared { name: Text, cases: List<List<Type>>, derives: List<Text> }
@@ -33,21 +28,8 @@ fn random_clause(edit rng: random.Rng) -> List<Assumed> {
   rng.sample(all, rng.below(3))
 }
 
-fn header(interface: Str, name: Str, clause: [Assumed]) -> Text {
-  listed = clause.map(((assumed, at)) => "{assumed}[{variables[at]}]").join(", ")
-  keyword = if clause.is_empty() { "" } else { " where " }
-  "impl {interface}[{name}[b, a]]{keyword}{listed}"
-}
-
-fn written_impl(interface: Str, name: Str, clause: [Assumed]) -> Text {
-  head = "{name}[b, a]"
-  method = match interface {
-    "Eq" => "equal(x: {head}, y: {head}) -> Bool = True"
-    "Ord" => "less(x: {head}, y: {head}) -> Bool = True"
-    else => "show(x: {head}) -> Text = \"\""
-  }
-
-  "{header(interface, name, clause)} \{ fn {method} }"
+fn written(clause: [Assumed]) -> List<Text> {
+  clause.map(((assumed, at)) => "{assumed}[{variables[at]}]")
 }
 
 fn Declared.text(self) -> Text {
@@ -114,7 +96,7 @@ fn as_listed(clause: [Assumed]) -> List<Assumed> {
 test "clauses are worked out, or programs rejected, as the model says" (seed: u64) {
   set_time_limit(120s)
   var rng = random.new(seed), impls = Impls(), own = List<Declared>()
-  var declarations = interfaces + [`fn main() -> Text = ""`, "type Given[b, a] = Given"]
+  var declarations = derivable_interfaces("t") + [idle_main, "type Given[b, a] = Given"]
 
   // Given's impls are written by hand. Its Ord has to assume whatever its Eq does.
   equality = random_clause(edit rng)
@@ -134,7 +116,7 @@ test "clauses are worked out, or programs rejected, as the model says" (seed: u6
   }
 
   for (interface, name), clause in impls {
-    declarations.push(written_impl(interface, name, clause))
+    declarations.push(stub_impl(interface, "{name}[b, a]", written(clause)))
   }
 
   for declared in own {
@@ -152,7 +134,8 @@ test "clauses are worked out, or programs rejected, as the model says" (seed: u6
 
   expect objections.is_empty()
   expected = own.flat_map(declared => declared.derives.map(interface => {
-    "# Derived: {header(interface, declared.name, as_listed(impls[(interface, declared.name)]))}"
+    clause = written(as_listed(impls[(interface, declared.name)]))
+    "# Derived: {impl_header(interface, "{declared.name}[b, a]", clause)}"
   }))
 
   expect compiled.text.lines()

@@ -3,7 +3,10 @@
 import random
 import ./compiler
 import ./machine
+import ./testing/snippets { applied }
 
+// The interfaces aren't the shared ones, since their variables and parameters have awkward names.
+//
 // A Key's `less` has nothing to do with its `equal`, so an answer shows which pair was asked. Using
 // a Key with a number that's negative ends the run, which shows where a method stopped.
 const library: List<Text> = [
@@ -50,10 +53,6 @@ fn Sort.text(self, variable: Str) -> Text {
     :tree => "Tree[{variable}]"
     :box => "Box[{variable}]"
   }
-}
-
-fn applied(name: Str, arguments: [Text]) -> Text {
-  if arguments.is_empty() { name } else { "{name}({arguments.join(", ")})" }
 }
 
 fn Design.declarations(self, edit rng: random.Rng) -> List<Text> {

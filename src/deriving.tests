@@ -4,10 +4,9 @@ import ./lexer
 import ./machine
 import ./problems
 import ./source
+import ./testing/snippets { eq_interface, idle_main, ord_interface, show_int, show_interface }
 
-const show_library = `
-  interface Show[a] { fn show(x: a) -> Text }
-  impl Show[Int] { fn show(x: Int) -> Text = int_to_text(x) }
+const show_library = "{show_interface()}\n{show_int}\n" + `
   impl Show[List[a]] where Show[a] { fn show(xs: List[a]) -> Text = match xs { Nil => ".", Cons(x, rest) => show(x) ++ ";" ++ show(rest) } }
   `
 
@@ -26,8 +25,6 @@ fn outcome(file: Str) -> Text {
   expect machine.run(compiler.compile_file(compiled.text).program) == printed
   printed
 }
-
-const idle_main = `fn main() -> Text = "accepted"`
 
 // The declarations come first, so that they begin on line 1.
 fn verdict(declarations: Str, library: Str) -> Text {
@@ -119,9 +116,7 @@ test "an interface is only derived if it has just the method that's expected" {
   expect verdict("type T = T derives Hash", "") == "1:20: there's no interface named Hash"
 }
 
-const eq_library = `
-  interface Eq[a] { fn equal(x: a, y: a) -> Bool }
-  interface Ord[a] extends Eq[a] { fn less(x: a, y: a) -> Bool }
+const eq_library = "{eq_interface()}\n{ord_interface()}\n" + `
   impl Eq[Int] { fn equal(x: Int, y: Int) -> Bool = x == y }
   impl Ord[Int] { fn less(x: Int, y: Int) -> Bool = x < y }
   fn yes(b: Bool) -> Text = if b then "y" else "n"

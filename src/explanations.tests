@@ -1,5 +1,5 @@
 import ./compiler
-import ./testing/helpers { header_of, type_of }
+import ./testing/snippets { header_of, idle_main, show_interface, stub_impl, type_of }
 import ./impl_table { ImplTable, Requirement }
 import ./types { Type }
 
@@ -51,14 +51,14 @@ test "an annotation is only suggested if one type for each unknown could fit" {
 
 test "a derivation has a step for each of an impl's parts, and for each parent on a route" {
   compiled = compiler.compile([
-    `interface Show[a] { fn show(x: a) -> Text }`,
+    show_interface(),
     `interface B[a] extends Show[a] {}`,
     `interface C[a] extends B[a] {}`,
     "type Pair[a, b] = Pair(a, b)",
-    `impl Show[Int] { fn show(x: Int) -> Text = "" }`,
-    `impl Show[Pair[a, b]] where Show[a], Show[b] { fn show(x: Pair[a, b]) -> Text = "" }`,
+    stub_impl("Show", "Int"),
+    stub_impl("Show", "Pair[a, b]", ["Show[a]", "Show[b]"]),
     "fn f(x: a) -> Text where C[a] = show(Pair(x, 1))",
-    `fn main() -> Text = ""`,
+    idle_main,
   ])
 
   expect compiled.program.functions[2].comments == [

@@ -1,4 +1,4 @@
-import ./testing/helpers { header_of, type_of }
+import ./testing/snippets { header_of, type_of }
 
 fn shared_by(first: Str, second: Str) -> Text {
   var impls = ImplTable()

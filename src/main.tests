@@ -1,5 +1,8 @@
 // These tests run the real main on a simulated machine.
 import server/scenarios { CommandResult, run_command, start_command }
+import ./testing/snippets {
+  derivable_interfaces, eq_interface, ord_interface, show_int, show_interface,
+}
 
 const hello =
   "fn main() -> Text = greet(\"you\")\nfn greet(who: Text) -> Text = \"hello, \" ++ who\n"
@@ -139,8 +142,8 @@ test "a byte order mark takes no column, and only the file's first is skipped" w
 }
 
 // Both commands have to print just these errors.
-fn expect_errors(file: Str, errors: Str) {
-  scenarios.run(main, autostart: false, files: [("main.dp", file)], () => {
+fn expect_errors(lines: [Text], errors: Str) {
+  scenarios.run(main, autostart: false, files: [("main.dp", lines.join("\n"))], () => {
     for command in ["compile", "run"] {
       expect run_command("{command} main.dp")
         == CommandResult { exit_code: 1, stderr: "{errors}\n" }
@@ -149,14 +152,11 @@ fn expect_errors(file: Str, errors: Str) {
 }
 
 test "every field's missing impls are listed together" with scenarios {
-  file = `
-    interface Eq[a] { fn equal(x: a, y: a) -> Bool }
-    interface Ord[a] extends Eq[a] { fn less(x: a, y: a) -> Bool }
-    interface Show[a] { fn show(x: a) -> Text }
+  declarations = `
     record Task { title: Text, days: Int, done: Bool } derives Eq, Ord, Show
     fn main() -> Text = "unused"
     `
-  expect_errors(file, `
+  expect_errors(derivable_interfaces() + [declarations], `
     main.dp:4:60: error: missing requirement Eq[Text]
       the field title of Task needs Eq[Text]
     main.dp:4:60: error: missing requirement Eq[Int]
@@ -180,14 +180,13 @@ test "every field's missing impls are listed together" with scenarios {
 
 test "a requirement is reported once, for a call or for a function that's used as a value"
     with scenarios {
-  file = `
-    interface Show[a] { fn show(x: a) -> Text }
+  declarations = `
     impl Show[List[a]] where Show[a] { fn show(x: List[a]) -> Text = match x { Nil => "", Cons(h, t) => show(h) ++ show(t) } }
     fn main() -> Text =
       show([True]) ++ show(False)
       ++ (let held = show in held("a"))
     `
-  expect_errors(file, `
+  expect_errors([show_interface(), declarations], `
     main.dp:4:3: error: missing requirement Show[Bool]
       show needs Show[List[Bool]]
       impl Show[List[a]] applies, but needs Show[Bool]
@@ -197,13 +196,12 @@ test "a requirement is reported once, for a call or for a function that's used a
 }
 
 test "a requirement of a type variable is reported once for each declaration" with scenarios {
-  file = `
-    interface Show[a] { fn show(x: a) -> Text }
+  declarations = `
     fn first(x: a) -> Text = show(x) ++ show(x)
     fn last(x: a) -> Text = show(x)
     fn main() -> Text = "unused"
     `
-  expect_errors(file, """
+  expect_errors([show_interface(), declarations], """
     main.dp:2:26: error: missing requirement Show[a]
       show needs Show[a]
       add Show[a] to this declaration's `where` clause
@@ -214,13 +212,12 @@ test "a requirement of a type variable is reported once for each declaration" wi
 }
 
 test "each of a call's records gives one error" with scenarios {
-  file = `
-    interface Show[a] { fn show(x: a) -> Text }
+  declarations = `
     type Pair[a, b] = Pair(a, b) derives Show
     fn both(x: a, y: b) -> Text where Show[a], Show[b] = show(x) ++ show(y)
     fn main() -> Text = both(Pair(True, "a"), 1) ++ show([1])
     `
-  expect_errors(file, `
+  expect_errors([show_interface(), declarations], `
     main.dp:4:21: error: missing requirement Show[Bool]
       both needs Show[Pair[Bool, Text]]
       impl Show[Pair[a, b]] applies, but needs Show[Bool]
@@ -232,15 +229,13 @@ test "each of a call's records gives one error" with scenarios {
 }
 
 test "an impl's missing parent is listed with what its methods lack" with scenarios {
-  file = `
-    interface Eq[a] { fn equal(x: a, y: a) -> Bool }
-    interface Ord[a] extends Eq[a] { fn less(x: a, y: a) -> Bool }
+  declarations = `
     impl Ord[List[Int]] {
       fn less(x: List[Int], y: List[Int]) -> Bool = !equal(x, y) && less(1, 2)
     }
     fn main() -> Text = "unused"
     `
-  expect_errors(file, `
+  expect_errors([eq_interface(), ord_interface(), declarations], `
     main.dp:3:6: error: missing requirement Eq[List[Int]]
       impl Ord[List[Int]] needs Eq[List[Int]]
     main.dp:4:65: error: missing requirement Ord[Int]
@@ -249,12 +244,11 @@ test "an impl's missing parent is listed with what its methods lack" with scenar
 }
 
 test "a type error that comes first is the only error" with scenarios {
-  file = `
-    interface Show[a] { fn show(x: a) -> Text }
+  declarations = `
     fn broken() -> Int = "a"
     fn main() -> Text = show(1) ++ show(True)
     `
-  expect_errors(file, `
+  expect_errors([show_interface(), declarations], `
     main.dp:2:22: error: expected Int, but found Text
     `)
 }
@@ -263,7 +257,7 @@ test "a type error that comes first is the only error" with scenarios {
 fn showing(names: Str) -> Text {
   types = "ABCDEFGHIJKL".chars.map(name => "type {name} = {name}\n").join("")
   calls = names.chars.map(name => "  ++ show({name})\n").join("")
-  "interface Show[a] \{ fn show(x: a) -> Text }\n{types}fn main() -> Text = \"\"\n{calls}"
+  "{show_interface()}\n{types}fn main() -> Text = \"\"\n{calls}"
 }
 
 test "ten errors are shown, and any other requirements are counted once" with scenarios {
@@ -279,7 +273,7 @@ test "ten errors are shown, and any other requirements are counted once" with sc
     "main.dp:{15 + at}:6: error: missing requirement {requirement}\n  show needs {requirement}"
   })
 
-  expect_errors(showing(names), first_ten.join("\n") + ending)
+  expect_errors([showing(names)], first_ten.join("\n") + ending)
 }
 
 test "a join of over 1,000,000,000 bytes ends the run at its operator" with scenarios {
@@ -293,21 +287,23 @@ test "a join of over 1,000,000,000 bytes ends the run at its operator" with scen
 
 test "a reserved word that's used as a name is reported at that word" with scenarios {
   expect_errors(
-    `record Token { type: Int, text: Text }` + "\n{hello}",
+    [`record Token { type: Int, text: Text }`, hello],
     "main.dp:1:16: error: expected a field, in lower case, but found `type`",
   )
 }
 
 test "a reserved word in an impl isn't taken for its open brace" with scenarios {
-  file = `
-    interface Show[a] { fn show(x: a) -> Text }
+  declarations = `
     record Row { id: Int }
     impl Show[Row] {
       fn show(record: Row) -> Text = int_to_text(record.id)
     }
     fn main() -> Text = "ok"
     `
-  expect_errors(file, "main.dp:4:11: error: expected a name, in lower case, but found `record`")
+  expect_errors(
+    [show_interface(), declarations],
+    "main.dp:4:11: error: expected a name, in lower case, but found `record`",
+  )
 }
 
 test "a brace that's left open before a type is still reported" with scenarios {
@@ -316,34 +312,23 @@ test "a brace that's left open before a type is still reported" with scenarios {
     type Kind = Word | Number
     fn main() -> Text = "ok"
     `
-  expect_errors(file, "main.dp:1:14: error: this `\{` isn't closed")
+  expect_errors([file], "main.dp:1:14: error: this `\{` isn't closed")
 }
 
-const shows_ints = `
-  interface Show[a] { fn show(x: a) -> Text }
-  impl Show[Int] { fn show(x: Int) -> Text = int_to_text(x) }
-  `
-
 test "no annotation is suggested if no impl could fit" with scenarios {
-  expect_errors(
-    "{shows_ints}\nfn main() -> Text = show([]) ++ show(True)",
-    `
-      main.dp:3:21: error: missing requirement Show[List[?]]
-        show needs Show[List[?]]
-      main.dp:3:33: error: missing requirement Show[Bool]
-        show needs Show[Bool]
-      `,
-  )
+  expect_errors([show_interface(), show_int, "fn main() -> Text = show([]) ++ show(True)"], `
+    main.dp:3:21: error: missing requirement Show[List[?]]
+      show needs Show[List[?]]
+    main.dp:3:33: error: missing requirement Show[Bool]
+      show needs Show[Bool]
+    `)
 }
 
 test "an annotation is suggested if an impl could fit" with scenarios {
   lists = `impl Show[List[Int]] { fn show(x: List[Int]) -> Text = "list" }`
-  expect_errors(
-    "{shows_ints}\n{lists}\nfn main() -> Text = show([])",
-    `
-      main.dp:4:21: error: missing requirement Show[List[?]]
-        show needs Show[List[?]]
-        nothing says what type ? is, so add an annotation such as ([]: List[Int])
-      `,
-  )
+  expect_errors([show_interface(), show_int, lists, "fn main() -> Text = show([])"], `
+    main.dp:4:21: error: missing requirement Show[List[?]]
+      show needs Show[List[?]]
+      nothing says what type ? is, so add an annotation such as ([]: List[Int])
+    `)
 }

@@ -3,6 +3,7 @@ import sim
 import tasks
 import ./compiler
 import ./machine
+import ./testing/snippets { show_int, show_interface }
 
 // What the program prints, or its error. The test fails if the run holds more than this many bytes.
 fn outcome_within(memory: Int, file: Str) -> Text {
@@ -13,9 +14,7 @@ fn outcome_within(memory: Int, file: Str) -> Text {
 }
 
 test "a loop that passes an overloaded function keeps no earlier round's text" {
-  file = `
-    interface Show[a] { fn show(x: a) -> Text }
-    impl Show[Int] { fn show(x: Int) -> Text = int_to_text(x) }
+  file = "{show_interface()}\n{show_int}\n" + `
     fn line(x: a) -> Text where Show[a] = show(x) ++ "\n"
     fn report(n: Int, text: Text, format: fn(Int) -> Text) -> Text =
       if n == 0 then text else report(n - 1, text ++ format(n), line)
@@ -113,9 +112,7 @@ fn expect_output(file: Str, output: Str, max_allocated: Int) {
 
 test "showing a long list doesn't copy its text for each item" {
   set_time_limit(120s)
-  file = `
-    interface Show[a] { fn show(x: a) -> Text }
-    impl Show[Int] { fn show(x: Int) -> Text = int_to_text(x) }
+  file = "{show_interface()}\n{show_int}\n" + `
     type L = E | C(Int, L) derives Show
     fn upto(n: Int, rest: L) -> L = if n == 0 then rest else upto(n - 1, C(n, rest))
     fn main() -> Text = show(upto(10000, E))

@@ -4,6 +4,7 @@ import ./testing/author
 import ./compiler
 import ./source
 import ./types { Type }
+import ./testing/snippets { derivable_interfaces, idle_main, stub_impl }
 
 // A record that a line needs. `user` is how the error's details name what needs it.
 type Need { column: Int, user: Text, interface: Text, term: Type }
@@ -25,13 +26,10 @@ const heads: List<Type> = [
   :named("Pair", [variable_a, :variable("b")]),
 ]
 
-const library: List<Text> = [
-  `interface Eq[t] { fn equal(x: t, y: t) -> Bool }`,
-  `interface Ord[t] extends Eq[t] { fn less(x: t, y: t) -> Bool }`,
-  `interface Show[t] { fn show(x: t) -> Text }`,
+const library: List<Text> = derivable_interfaces("t") + [
   "type Pair[a, b] = Pair(a, b)",
   "fn both(x: a, y: b) -> Int where Show[b], Eq[a] = 0",
-  `fn main() -> Text = ""`,
+  idle_main,
 ]
 
 fn random_type(edit rng: random.Rng, depth: Int) -> Type {
@@ -45,18 +43,13 @@ fn Line.need(edit self, user: Str, interface: Str, term: Type) {
 }
 
 fn impl_line(interface: Str, head: Type) -> Line {
-  var line = Line { text: "impl " }
-  subject = head.text()
-  if interface == "Ord" { line.need("impl Ord[{subject}]", "Eq", head) }
-  clause = head.variables().map(name => "{interface}[{name}]").join(", ")
-  method = match interface {
-    "Eq" => "equal(x: {subject}, y: {subject}) -> Bool = True"
-    "Ord" => "less(x: {subject}, y: {subject}) -> Bool = True"
-    else => "show(x: {subject}) -> Text = \"\""
+  clause = head.variables().map(name => "{interface}[{name}]")
+  var line = Line { text: stub_impl(interface, head.text(), clause) }
+  if interface == "Ord" {
+    user = "impl Ord[{head.text()}]"
+    line.needs.push(Need { column: "impl ".size + 1, user, interface: "Eq", term: head })
   }
 
-  line.text.add("{interface}[{subject}] {if clause.is_empty() { "" } else { "where {clause}" }}")
-  line.text.add(" \{ fn {method} }")
   line
 }
 

@@ -1,4 +1,4 @@
-import ./testing/helpers { header_of }
+import ./testing/snippets { header_of }
 
 test "a name says what it's for" {
   var names = Names([])

@@ -5,6 +5,7 @@ import random
 import ./compiler
 import ./machine
 import ./problems
+import ./testing/snippets { applied, idle_main, show_int, show_interface }
 
 // Some names begin with others.
 const constructor_names: List<Text> = ["N", "No", "Node", "Tree", "Show"]
@@ -38,10 +39,6 @@ fn Design.new(edit rng: random.Rng) -> Design {
   }
 
   Design { variable_count: positions.size, cases }
-}
-
-fn applied(name: Str, arguments: [Text]) -> Text {
-  if arguments.is_empty() { name } else { "{name}({arguments.join(", ")})" }
 }
 
 fn Field.text(self, variables: [Text]) -> Text {
@@ -88,8 +85,8 @@ fn Design.declarations(self, edit rng: random.Rng, matched: [Case]) -> List<Text
     + [
       "type Tree[{in_tree.join(", ")}] = {shuffled(edit rng, cases).join(" | ")}",
       "record Box[{in_box.join(", ")}] \{ {shuffled(edit rng, fields).join(", ")} }",
-      `interface Show[a] { fn show(x: a) -> Text }`,
-      `impl Show[Int] { fn show(x: Int) -> Text = int_to_text(x) }`,
+      show_interface(),
+      show_int,
       `impl Show[Text] { fn show(x: Text) -> Text = "'" ++ x }`,
     ]
 }
@@ -139,7 +136,7 @@ test "a match is refused if it leaves out any one case" (seed: u64) {
   design = Design(edit rng)
   var matched = copy design.cases
   missing = matched.remove(rng.below(matched.size))
-  declarations = design.declarations(edit rng, matched) + [`fn main() -> Text = ""`]
+  declarations = design.declarations(edit rng, matched) + [idle_main]
   expect compiler.compile(declarations) fails :problem(problems.Problem { message, .. })
     and message == "this match has no arm for {missing.name}"
 }

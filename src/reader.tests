@@ -2,7 +2,7 @@
 // source, and following the steps has to lead to the record that the code beside them passes.
 import ./testing/author
 import ./compiler
-import ./testing/helpers { type_of }
+import ./testing/snippets { type_of }
 import ./parser
 import ./printer
 import ./testing/samples { Need, Sample, Sort }

@@ -1,16 +1,9 @@
 import ./compiler
+import ./testing/snippets { derivable_interfaces, idle_main }
 
-const library = `
-  interface Show[a] { fn show(x: a) -> Text }
-  interface Eq[a] { fn equal(x: a, y: a) -> Bool }
-  interface Ord[a] extends Eq[a] { fn less(x: a, y: a) -> Bool }
-  `
-
-const idle_main = `fn main() -> Text = ""`
-
-// Each error's place and message. The lines come before the library, so they begin at line 1.
+// Each error's place and message. The lines come before the interfaces, so they begin at line 1.
 fn errors_of(lines: [Text]) -> List<Text> {
-  file = (lines + [library]).join("\n")
+  file = (lines + derivable_interfaces()).join("\n")
   _ = compiler.compile_file(file) catch rejection {
     return rejection.errors(file).map(problem => {
       position = source.locate(file, problem.place else return problem.message)

@@ -1,4 +1,4 @@
-import ./testing/helpers { header_of, type_of }
+import ./testing/snippets { header_of, type_of }
 
 fn Derivation.outline(self) -> Text {
   match @source {

@@ -126,9 +126,7 @@ expect_output ring.dp 'C1(End(1))'
 [ "$("$PROGRAM" compile ring.dp | grep -c '^# Derived: impl Ord.* where Ord\[a\]$')" = 1001 ]
 
 # src/memory.tests bounds the memory of smaller runs like these.
-cat > report.dp <<'END'
-interface Show[a] { fn show(x: a) -> Text }
-impl Show[Int] { fn show(x: Int) -> Text = int_to_text(x) }
+cat derivable - > report.dp <<'END'
 fn line(x: a) -> Text where Show[a] = show(x) ++ "\n"
 fn report(n: Int, text: Text, format: fn(Int) -> Text) -> Text =
   if n == 0 then text else report(n - 1, text ++ format(n), line)

@@ -1,9 +1,8 @@
 // Compares derived methods with a model of their meaning, on generated types and values. The
 // programs use the names that the compiler might.
 import random
-import ./compiler
-import ./machine
-import ./testing/snippets { applied }
+import ./testing/outcomes { outcome }
+import ./testing/snippets { applied, main_returning }
 
 // The interfaces aren't the shared ones, since their variables and parameters have awkward names.
 //
@@ -143,20 +142,8 @@ fn is_less(x: Value, y: Value) -> Bool {
   }
 }
 
-// What main prints, or why its run ends. The compiled text has to do the same.
-fn outcome(declarations: [Text], main_body: Str) -> Text {
-  compiled = compiler.compile(declarations + ["fn main() -> Text = {main_body}"])
-  printed = run(compiled)
-  expect run(compiler.compile_file(compiled.text)) == printed
-  printed
-}
-
-fn run(compiled: compiler.Compiled) -> Text {
-  machine.run(compiled.program) catch problem { problem.message }
-}
-
 fn letter(answer: fn() -> Bool fails Trapped) -> Text {
-  holds = answer() catch _ { return "division by zero" }
+  holds = answer() catch _ { return "error: division by zero" }
   if holds { "y" } else { "n" }
 }
 
@@ -169,9 +156,14 @@ test "derived methods answer, and stop, as the model does" (seed: u64) {
     x = design.value(edit rng, sort, 3)
     y = design.varied(edit rng, x)
     codes = [x, y].map(value => "({design.text(value, true)}: {sort.text("Key")})")
-    expect outcome(declarations, "show({codes[0]})") == design.text(x, false)
-    expect outcome(declarations, "yes(equal({codes.join(", ")}))") == letter(() => are_equal(x, y))
-    expect outcome(declarations, "yes(less({codes.join(", ")}))") == letter(() => is_less(x, y))
+    pair = codes.join(", ")
+    for (body, expected) in [
+      ("show({codes[0]})", design.text(x, false)),
+      ("yes(equal({pair}))", letter(() => are_equal(x, y))),
+      ("yes(less({pair}))", letter(() => is_less(x, y))),
+    ] {
+      expect outcome(declarations + [main_returning(body)]) == expected
+    }
   }
 }
 
@@ -197,11 +189,13 @@ test "in a wide constructor, the first pair that isn't equal decides" {
   ]
 
   each_in_turn = List.filled_by(width, at => "tried({at})").join(" ++ ")
-  expect outcome(declarations, each_in_turn) == "nyn".repeat(width)
-
   last = width - 1
-  expect outcome(declarations, "yes(less(wide({last}, -1, 1), wide({last}, -1, 2)))") == "y"
-  expect outcome(declarations, "yes(equal(wide({last}, 1, 1), wide({last}, 1, 2)))") == "y"
-  expect outcome(declarations, "show(wide(9, 1, 2))")
-    == "Wide({"0/-1, ".repeat(9)}1/2{", -1/-1".repeat(width - 10)})"
+  for (body, expected) in [
+    (each_in_turn, "nyn".repeat(width)),
+    ("yes(less(wide({last}, -1, 1), wide({last}, -1, 2)))", "y"),
+    ("yes(equal(wide({last}, 1, 1), wide({last}, 1, 2)))", "y"),
+    ("show(wide(9, 1, 2))", "Wide({"0/-1, ".repeat(9)}1/2{", -1/-1".repeat(width - 10)})"),
+  ] {
+    expect outcome(declarations + [main_returning(body)]) == expected
+  }
 }

@@ -4,36 +4,18 @@ import ./lexer
 import ./machine
 import ./problems
 import ./source
-import ./testing/snippets { eq_interface, idle_main, ord_interface, show_int, show_interface }
+import ./testing/snippets {
+  eq_interface, idle_main, main_returning, ord_interface, show_int, show_interface,
+}
+import ./testing/outcomes { compiled_from, outcome }
 
 const show_library = "{show_interface()}\n{show_int}\n" + `
   impl Show[List[a]] where Show[a] { fn show(xs: List[a]) -> Text = match xs { Nil => ".", Cons(x, rest) => show(x) ++ ";" ++ show(rest) } }
   `
 
-// What the program prints, or where and why it's rejected. The compiled text has to print the same.
-fn outcome(file: Str) -> Text {
-  compiled = compiler.compile_file(file) catch rejection {
-    return rejection.errors(file)
-      .map(problem => {
-        position = source.locate(file, problem.place else panic("the error has a place"))
-        (["{position.line}:{position.column}: {problem.message}"] + problem.details).join("; ")
-      })
-      .join("\n")
-  }
-
-  printed = machine.run(compiled.program)
-  expect machine.run(compiler.compile_file(compiled.text).program) == printed
-  printed
-}
-
-// The declarations come first, so that they begin on line 1.
-fn verdict(declarations: Str, library: Str) -> Text {
-  outcome("{declarations}\n{library}\n{idle_main}")
-}
-
 // The headers that the compiled program says were derived.
 fn derived_headers(declarations: Str, library: Str) -> List<Text> {
-  compiler.compile_file("{declarations}\n{library}\n{idle_main}").text
+  compiled_from([declarations, library, idle_main]).text
     .lines()
     .filter_map(line => line.strip_prefix("# Derived: impl ").map(header => Text(header)))
 }
@@ -53,7 +35,7 @@ test "show is derived for types that hold each other, grow, or don't use a varia
       show(Even(1, Odd([2], Stop))) ++ "\n" ++ show(More(1, More([2, 3], End))) ++ "\n"
       ++ derives((Job { derives: [Job { show: Id(5), derives: [] }], show: Id(4) }: Job[fn(Int) -> Int]))
     `
-  expect outcome("{show_library}\n{declarations}\n{main}") == `
+  expect outcome([show_library, declarations, main]) == `
     Even(1, Odd(2;., Stop))
     More(1, More(2;3;., End))
     Job { show: Id(4), derives: Job { show: Id(5), derives: . };. }
@@ -72,15 +54,22 @@ test "a derived impl overlaps a written one, as any other would" {
     type Box[a] = Box(a) derives Show
     impl Show[Box[Int]] { fn show(x: Box[Int]) -> Text = "box" }
     `
-  expect verdict(declarations, show_library)
+  expect outcome([declarations, show_library, idle_main])
     == "1:30: impl Show[Box[a]] overlaps impl Show[Box[Int]]; both would apply to Box[Int]"
 }
 
 test "a field that lacks an impl is named, though nothing uses the type" {
-  expect verdict(`record R[a] { fine: a, flags: List[Bool] } derives Show`, show_library)
+  expect outcome([
+    `record R[a] { fine: a, flags: List[Bool] } derives Show`,
+    show_library,
+    idle_main,
+  ])
     == "1:52: missing requirement Show[Bool]; the field flags of R needs Show[List[Bool]]; impl Show[List[a]] applies, but needs Show[Bool]"
-  expect verdict("type A = A(B) derives Show\ntype B = C | D(A, Text) derives Show", show_library)
-    == "2:33: missing requirement Show[Text]; field 2 of the constructor D needs Show[Text]"
+  expect outcome([
+    "type A = A(B) derives Show\ntype B = C | D(A, Text) derives Show",
+    show_library,
+    idle_main,
+  ]) == "2:33: missing requirement Show[Text]; field 2 of the constructor D needs Show[Text]"
 }
 
 test "a parent has to be implemented, and adds what it needs to the clause" {
@@ -90,9 +79,10 @@ test "a parent has to be implemented, and adds what it needs to the clause" {
     interface Show[t] extends Named[t] { fn show(_: t) -> Text }
     `
   phantom = "type T[a, b] = T derives Show"
-  expect verdict(phantom, library)
+  expect outcome([phantom, library, idle_main])
     == "1:26: missing requirement Named[T[a, b]]; impl Show[T[a, b]] needs Named[T[a, b]]"
-  expect verdict(phantom + ` impl Named[T[Int, y]] {}`, library) == verdict(phantom, library)
+  expect outcome([phantom, `impl Named[T[Int, y]] {}`, library, idle_main])
+    == outcome([phantom, library, idle_main])
   expect derived_headers(phantom + ` impl Named[T[x, y]] where Tag[y] {}`, library)
     == ["Show[T[a, b]] where Tag[b]"]
 }
@@ -106,14 +96,17 @@ test "an interface is only derived if it has just the method that's expected" {
     "fn show(x: a, y: a) -> Text",
     "fn show(x: a) -> Text fn print(x: a) -> Text",
   ] {
-    expect verdict("type T = T derives Show", "interface Show[a] \{ {methods} }")
+    expect outcome(["type T = T derives Show", "interface Show[a] \{ {methods} }", idle_main])
       == "1:20: Show can't be derived, since it has to have just the method `show(x: a) -> Text`"
   }
 
-  expect verdict("type T = T derives Print", `interface Print[a] { fn show(x: a) -> Text }`)
-    == "1:20: Print can't be derived, since only Eq, Ord and Show can"
-  expect verdict("type T = T derives Show", "") == "1:20: there's no interface named Show"
-  expect verdict("type T = T derives Hash", "") == "1:20: there's no interface named Hash"
+  expect outcome([
+    "type T = T derives Print",
+    `interface Print[a] { fn show(x: a) -> Text }`,
+    idle_main,
+  ]) == "1:20: Print can't be derived, since only Eq, Ord and Show can"
+  expect outcome(["type T = T derives Show", idle_main]) == "1:20: there's no interface named Show"
+  expect outcome(["type T = T derives Hash", idle_main]) == "1:20: there's no interface named Hash"
 }
 
 const eq_library = "{eq_interface()}\n{ord_interface()}\n" + `
@@ -125,7 +118,7 @@ const eq_library = "{eq_interface()}\n{ord_interface()}\n" + `
 // A letter for each of the Bools: y if it's True, and otherwise n.
 fn answers(declarations: Str, questions: [Text]) -> Text {
   body = questions.map(question => "yes({question})").join(" ++ ")
-  outcome("{declarations}\n{eq_library}\nfn main() -> Text = {body}")
+  outcome([declarations, eq_library, main_returning(body)])
 }
 
 test "values are equal if they have the same constructor and equal fields" {
@@ -172,10 +165,14 @@ test "a field needs what its own impl assumes, however far away that is" {
 }
 
 test "equality isn't derived for a function, or with a second method" {
-  expect verdict(`record Button { width: Int, press: fn(Int) -> Int } derives Eq`, eq_library)
+  expect outcome([
+    `record Button { width: Int, press: fn(Int) -> Int } derives Eq`,
+    eq_library,
+    idle_main,
+  ])
     == "1:61: missing requirement Eq[fn(Int) -> Int]; the field press of Button needs Eq[fn(Int) -> Int]"
   two_methods = `interface Eq[a] { fn equal(x: a, y: a) -> Bool fn differs(x: a, y: a) -> Bool }`
-  expect verdict("type Color = Red | Green derives Eq", two_methods)
+  expect outcome(["type Color = Red | Green derives Eq", two_methods, idle_main])
     == "1:34: Eq can't be derived, since it has to have just the method `equal(x: a, y: a) -> Bool`"
 }
 
@@ -194,7 +191,7 @@ test "values are sorted by their constructors, and then by their fields in decla
       ++ yes(equal(Box(1, 2), Box(1, 2))) ++ yes(equal(Box(1, 2), Box(2, 1))) ++ yes(equal(Dot, Square(0)))
       ++ yes(less(Dot, Dot)) ++ yes(equal(Unit {}, Unit {})) ++ yes(less(Unit {}, Unit {}))
     `
-  expect outcome("{show_library}\n{eq_library}\n{declarations}") == `
+  expect outcome([show_library, eq_library, declarations]) == `
     Square(7)
     Dot
     Box(1, -3)
@@ -234,10 +231,10 @@ test "fields go through their own impls, and only as far as the answer needs" {
 }
 
 test "an order needs equality for its type, and an order for each field" {
-  expect verdict("type Color = Red | Green derives Ord", eq_library)
+  expect outcome(["type Color = Red | Green derives Ord", eq_library, idle_main])
     == "1:34: missing requirement Eq[Color]; impl Ord[Color] needs Eq[Color]"
   by_hand = `impl Eq[T] { fn equal(x: T, y: T) -> Bool = True }`
-  expect verdict("type T = T(Text, Int) derives Ord {by_hand}", eq_library) == `
+  expect outcome(["type T = T(Text, Int) derives Ord {by_hand}", eq_library, idle_main]) == `
     1:31: missing requirement Ord[Text]; field 1 of the constructor T needs Ord[Text]
     1:31: missing requirement Eq[Text]; field 1 of the constructor T needs Eq[Text]
     `
@@ -246,12 +243,13 @@ test "an order needs equality for its type, and an order for each field" {
 test "an order is only derived if the right Eq is among its ancestors" {
   less = "fn less(p: t, q: t) -> Bool"
   equality = `interface Eq[t] { fn equal(p: t, q: t) -> Bool }`
-  expect verdict("type T = T derives Ord", "{equality} interface Ord[t] \{ {less} }")
+  expect outcome(["type T = T derives Ord", "{equality} interface Ord[t] \{ {less} }", idle_main])
     == "1:20: Ord can't be derived, since Eq isn't among its ancestors"
-  expect verdict(
+  expect outcome([
     "type T = T derives Ord",
     "interface Eq[t] \{} interface Ord[t] extends Eq[t] \{ {less} }",
-  )
+    idle_main,
+  ])
     == "1:20: Ord can't be derived, since Eq has to have just the method `equal(x: a, y: a) -> Bool`"
 
   distant =
@@ -265,8 +263,8 @@ test "an order is only derived if the right Eq is among its ancestors" {
 const tree: [u8] = embed "../examples/tree.dp"
 
 test "a derived builder says so, and explains its records as a written one does" {
-  expect outcome(tree.utf8_lossy()) == `Node(Leaf, Point { x: 1, y: 9 }, Leaf)`
-  compiled = compiler.compile_file(tree.utf8_lossy()).text
+  expect outcome([tree.utf8_lossy()]) == `Node(Leaf, Point { x: 1, y: 9 }, Leaf)`
+  compiled = compiled_from([tree.utf8_lossy()]).text
   expect not compiled.contains("derives")
   expect compiled.split_text("\n\n").has(`
     # Derived: impl Ord[Point]
@@ -291,8 +289,10 @@ test "a written impl is held to the clause of a parent that's derived" {
     impl Ord[Box[a]] { fn less(x: Box[a], y: Box[a]) -> Bool = False }
     type Box[a] = Box(a) derives Eq
     `
-  expect verdict(declarations, eq_library).starts_with("1:6: missing requirement Eq[a]; ")
-  expect verdict(declarations.replace(`]] {`, `]] where Eq[a] {`), eq_library) == "accepted"
+  expect outcome([declarations, eq_library, idle_main])
+    .starts_with("1:6: missing requirement Eq[a]; ")
+  expect outcome([declarations.replace(`]] {`, `]] where Eq[a] {`), eq_library, idle_main])
+    == "accepted"
 }
 
 test "a last field is compared by a tail call, and a run that's too deep has a real place" {

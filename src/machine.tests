@@ -1,6 +1,7 @@
 import ./parser
 
-fn outcome(body: Str) -> Text {
+// Runs the body without compiling it, and with a small stack.
+fn evaluated(body: Str) -> Text {
   program = parser.parse([
     "fn main() -> Text = {body}",
     `fn yes_no(b: Bool) -> Text = match b { True => "yes", _ => "no" }`,
@@ -12,7 +13,7 @@ fn outcome(body: Str) -> Text {
   run(program, stack_limit: 100) catch problem { "error: {problem.message}" }
 }
 
-fn number(body: Str) -> Text { outcome("int_to_text({body})") }
+fn number(body: Str) -> Text { evaluated("int_to_text({body})") }
 
 test "arithmetic rounds toward zero, and never wraps" {
   expect number("1 + 2 * 3 - -4") == "11" and number("-7 / 2") == "-3" and number("-7 % 2") == "-1"
@@ -35,16 +36,16 @@ test "comparisons" {
     (">", left > 1),
     (">=", left >= 1),
   ] {
-    expect outcome("yes_no({left} {symbol} 1)") == if holds { "yes" } else { "no" }
+    expect evaluated("yes_no({left} {symbol} 1)") == if holds { "yes" } else { "no" }
   }
 
-  expect outcome(
+  expect evaluated(
     `yes_no(text_less("a", "b") && !text_less("a", "a") && text_equal("ab", "a" ++ "b"))`
   ) == "yes"
 }
 
 test "only the branch that's needed is evaluated" {
-  expect outcome("yes_no(False && 1 / 0 == 0) ++ yes_no(True || 1 / 0 == 0)") == "noyes"
+  expect evaluated("yes_no(False && 1 / 0 == 0) ++ yes_no(True || 1 / 0 == 0)") == "noyes"
   expect number("if 1 < 2 then 3 else 1 / 0") == "3"
 }
 
@@ -76,8 +77,8 @@ test "a text may have 1,000,000,000 bytes, and no more" {
     let ten = fn(t) => t ++ t ++ t ++ t ++ t ++ t ++ t ++ t ++ t ++ t in
     let most = ten(ten(ten(ten(ten(ten(ten(ten("ééééé")))))))) in
     `
-  expect outcome(most + ` yes_no(text_less("" ++ most ++ "", "z"))`) == "no"
+  expect evaluated(most + ` yes_no(text_less("" ++ most ++ "", "z"))`) == "no"
   for joined in [`most ++ "x"`, `"x" ++ most`, "most ++ most"] {
-    expect outcome("{most} let _ = {joined} in \"\"") == "error: the text is too long"
+    expect evaluated("{most} let _ = {joined} in \"\"") == "error: the text is too long"
   }
 }

@@ -1,10 +1,11 @@
 // Compares the list of missing requirements with a model, on generated programs.
 import random
+import scan
 import ./testing/author
 import ./compiler
-import ./source
 import ./types { Type }
 import ./testing/snippets { derivable_interfaces, idle_main, stub_impl }
+import ./testing/outcomes { Reported, errors_of }
 
 // A record that a line needs. `user` is how the error's details name what needs it.
 type Need { column: Int, user: Text, interface: Text, term: Type }
@@ -92,25 +93,47 @@ fn record_line(edit rng: random.Rng, name: Str) -> Line {
   line
 }
 
-// The first part of the type that lacks the interface. An impl's clause, whether it's written or
-// derived, gives whatever is needed of a variable.
-fn lacking(impls: Impls, interface: Text, term: Type, has_clause: Bool) -> Type? {
-  :named(name, parts) = term else return if has_clause { none } else { term }
-  if not impls.has((interface, name)) { return term }
-  parts.filter_map(part => lacking(impls, interface, part, has_clause)).first()
+// The types from this one to its first part that lacks the interface. An impl's clause, whether
+// it's written or derived, gives whatever is needed of a variable.
+fn lacking(impls: Impls, interface: Text, term: Type, has_clause: Bool) -> List<Type>? {
+  :named(name, parts) = term else return if has_clause { none } else { [term] }
+  if not impls.has((interface, name)) { return [term] }
+  [term] + try parts.filter_map(part => lacking(impls, interface, part, has_clause)).first()
 }
 
-fn expected_errors(impls: Impls, lines: [Line]) -> List<Text> {
-  var errors = List<Text>(), told = List<Text>()
+fn Need.details(self, chain: [Type]) -> List<Text> {
+  var details: List<Text> = ["{@user} needs {@interface}[{@term.text()}]"]
+  for at in 1..chain.size {
+    head = impl_head(chain[at - 1]).text()
+    details.push("impl {@interface}[{head}] applies, but needs {@interface}[{chain[at].text()}]")
+  }
+
+  if chain.last() is some(:variable(name)) {
+    details.push("add {@interface}[{name}] to this declaration's `where` clause")
+  }
+
+  details
+}
+
+fn impl_head(term: Type) -> Type {
+  :named(name, _) = term else panic("no impl is for a variable")
+  heads.first_where(head => head is :named(other, _) and other == name) else panic("it has a head")
+}
+
+fn expected_errors(impls: Impls, lines: [Line]) -> List<Reported> {
+  var errors = List<Reported>(), told = List<Text>()
   for at, line in lines {
-    for Need { column, user, interface, term } in line.needs {
-      part = lacking(impls, interface, term, not line.text.starts_with("fn")) else continue
-      missing = "{interface}[{part.text()}]"
+    for need in line.needs {
+      has_clause = not line.text.starts_with("fn")
+      chain = lacking(impls, need.interface, need.term, has_clause) else continue
+      missing = "{need.interface}[{chain[chain.size - 1].text()}]"
       if told.has(missing) { continue }
       told.push(missing)
-      errors.push(
-        "{at + 1}:{column}: missing requirement {missing}; {user} needs {interface}[{term.text()}]"
-      )
+      errors.push(Reported {
+        position: scan.Position { line: at + 1, column: need.column },
+        message: "missing requirement {missing}",
+        details: need.details(chain),
+      })
     }
 
     // Of the names here, only variables follow a bracket or a space with these letters.
@@ -118,18 +141,6 @@ fn expected_errors(impls: Impls, lines: [Line]) -> List<Text> {
   }
 
   errors
-}
-
-// Each has its place, its message and the first of its details.
-fn reported_errors(file: Str) -> List<Text> {
-  _ = compiler.compile_file(file) catch rejection {
-    return rejection.errors(file).map(problem => {
-      position = source.locate(file, problem.place else panic("the error has a place"))
-      "{position.line}:{position.column}: {problem.message}; {problem.details[0]}"
-    })
-  }
-
-  []
 }
 
 test "missing requirements are listed as the model says, in any order of the file" (seed: u64) {
@@ -148,7 +159,7 @@ test "missing requirements are listed as the model says, in any order of the fil
   for at in 0..rng.below(3) { lines.push(record_line(edit rng, "R{at}")) }
   for _ in 0..2 {
     rng.shuffle(edit lines)
-    expect reported_errors(lines.map(line => line.text).join("\n")) == expected_errors(impls, lines)
+    expect errors_of(lines.map(line => line.text)) == expected_errors(impls, lines)
   }
 }
 

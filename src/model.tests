@@ -4,8 +4,7 @@
 // Each impl's method returns the impl's name, followed by what its assumptions' methods return. So
 // what a program prints shows every record that was passed.
 import random
-import ./compiler
-import ./machine
+import ./testing/outcomes { compiled_from, output_of }
 
 table Kind | title: Str | parents: List<Text> {
   base     | "Base"     | []
@@ -132,8 +131,8 @@ fn Rule.declaration(self) -> Text {
   "impl {@kind.title}[{@head}] {clause("where", @needs)} \{ {method} }"
 }
 
-// Compiles the rules and the functions in a random order, and runs the text that's printed.
-fn outcome(edit rng: random.Rng, rules: [Rule], functions: [Text]) -> Text {
+// What the rules and the functions come to in a random order, in the model's terms.
+fn observed(edit rng: random.Rng, rules: [Rule], functions: [Text]) -> Text {
   var declarations = functions + rules.map(rule => rule.declaration())
   declarations.extend(["type Tag[a] = Tag", "type Pair[a, b] = Pair"])
   for kind in Kind.all {
@@ -142,13 +141,13 @@ fn outcome(edit rng: random.Rng, rules: [Rule], functions: [Text]) -> Text {
   }
 
   rng.shuffle(edit declarations)
-  compiled = compiler.compile(declarations) catch rejection {
-    errors = rejection.errors(declarations.join("\n")).map(problem => problem.message)
+  compiled = compiled_from(declarations) catch rejected {
+    errors = rejected.errors.map(error => error.message)
     if errors is [only] and only.contains(" overlaps ") { return "overlaps" }
     return errors.sorted().join("; ")
   }
 
-  machine.run(compiler.compile_file(compiled.text).program)
+  output_of(compiled)
 }
 
 // Kinds that have fewer ancestors are likelier, so that many programs are valid.
@@ -173,7 +172,7 @@ test "impls are accepted, and calls resolved or rejected, as the model says" (se
   for _ in 0..40 {
     rule = random_rule(edit rng)
     refusal = objection(rules, rule)
-    expect outcome(edit rng, rules + [rule], [`fn main() -> Text = "valid"`])
+    expect observed(edit rng, rules + [rule], [`fn main() -> Text = "valid"`])
       == (refusal else "valid")
     if refusal is none { rules.push(rule) }
   }
@@ -192,7 +191,7 @@ test "impls are accepted, and calls resolved or rejected, as the model says" (se
       "fn main() -> Text = generic((Tag: Tag[{chosen}]))",
     ]
 
-    expect outcome(edit rng, rules, functions) == expected
+    expect observed(edit rng, rules, functions) == expected
   }
 }
 

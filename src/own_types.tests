@@ -2,9 +2,7 @@
 // their impls. The variant may hold itself with its variables in another order, so each level of
 // the recursion needs its records in another order too.
 import random
-import ./compiler
-import ./machine
-import ./problems
+import ./testing/outcomes { errors_of, outcome }
 import ./testing/snippets { applied, idle_main, show_int, show_interface }
 
 // Some names begin with others.
@@ -126,9 +124,7 @@ test "a value of your own types is shown as it was built, by the printed program
   tree = design.tree(edit rng, leaves, 4)
   arguments = leaves.map(leaf => Text(if leaf == :number { "Int" } else { "Text" })).join(", ")
   main = "fn main() -> Text = show(({tree.code}: Tree[{arguments}]))"
-  compiled = compiler.compile(design.declarations(edit rng, design.cases) + [main])
-  expect machine.run(compiled.program) == tree.shown
-  expect machine.run(compiler.compile_file(compiled.text).program) == tree.shown
+  expect outcome(design.declarations(edit rng, design.cases) + [main]) == tree.shown
 }
 
 test "a match is refused if it leaves out any one case" (seed: u64) {
@@ -137,6 +133,6 @@ test "a match is refused if it leaves out any one case" (seed: u64) {
   var matched = copy design.cases
   missing = matched.remove(rng.below(matched.size))
   declarations = design.declarations(edit rng, matched) + [idle_main]
-  expect compiler.compile(declarations) fails :problem(problems.Problem { message, .. })
-    and message == "this match has no arm for {missing.name}"
+  expect errors_of(declarations).map(error => error.message)
+    == ["this match has no arm for {missing.name}"]
 }

@@ -8,7 +8,7 @@ import ./syntax { Program }
 const digits = ascii_set("0123456789")
 
 // Runs a function in place of main, and words a failure as `meaning.outcome` does.
-fn outcome(program: Program, declarations: [Text], name: Str) -> Text {
+fn result_of(program: Program, declarations: [Text], name: Str) -> Text {
   var changed = copy program
   body = (program.functions.first_where(each => each.signature.name == name)
     else panic("it's there")).body
@@ -34,7 +34,7 @@ test "a compiled program computes what its source means, and so does its text" (
   read_back = compiler.compile(printed).program
   for name in author.case_names {
     meant = interpreter.outcome(sample, name)
-    expect outcome(compiled.program, declarations, name) == meant
-    expect outcome(read_back, printed, name) == meant
+    expect result_of(compiled.program, declarations, name) == meant
+    expect result_of(read_back, printed, name) == meant
   }
 }

@@ -3,38 +3,19 @@ import sim
 import tasks
 import ./lexer
 import ./machine
-import ./testing/snippets { show_int, show_interface }
-
-const library = "{show_interface()}\n{show_int}\n" + `
-  interface Loud[a] extends Show[a] { fn shout(x: a) -> Text }
-  impl Loud[Int] { fn shout(x: Int) -> Text = show(x) ++ "!" }
-  impl Show[List[a]] where Show[a] {
-    fn show(xs: List[a]) -> Text = match xs { Nil => ".", Cons(x, rest) => show(x) ++ show(rest) }
-  }
-  fn twice(x: a) -> Text where Show[a] = show(x) ++ show(x)
-  fn apply(x: a, f: fn(a) -> b) -> b = f(x)
-  `
-
-// What the program prints, or why it's rejected. The compiled text has to print the same.
-fn outcome(main_body: Str, declarations: Str = "") -> Text {
-  file = "{library}\n{declarations}\nfn main() -> Text = {main_body}"
-  compiled = compile_file(file) catch rejection {
-    return rejection.errors(file).map(each => ([each.message] + each.details).join("; ")).join("\n")
-  }
-
-  printed = machine.run(compiled.program)
-  expect machine.run(compile_file(compiled.text).program) == printed
-  printed
-}
+import ./testing/outcomes { errors_of, headlines_of, outcome }
+import ./testing/snippets { library, with_library }
 
 test "a call gets the impl for its type, built from those for its parts" {
-  expect outcome("show(1) ++ show([[2, 3], []]) ++ twice([4])") == "123...4.4."
+  expect outcome(with_library("show(1) ++ show([[2, 3], []]) ++ twice([4])")) == "123...4.4."
 }
 
 test "a record's parents come from the caller's record, or from their own impls" {
-  expect outcome("f(1)", "fn f(x: a) -> Text where Loud[a] = twice([x]) ++ shout(x)") == "1.1.1!"
+  expect outcome(with_library("f(1)", "fn f(x: a) -> Text where Loud[a] = twice([x]) ++ shout(x)"))
+    == "1.1.1!"
   loud_list = `impl Loud[List[b]] where Loud[b] { fn shout(x: List[b]) -> Text = "!" }`
-  expect outcome("f([7])", loud_list + " fn f(x: a) -> Text where Loud[a] = show(x)") == "7."
+  expect outcome(with_library("f([7])", loud_list + " fn f(x: a) -> Text where Loud[a] = show(x)"))
+    == "7."
 }
 
 test "a record holds each of several parents, and an impl needs them all" {
@@ -46,24 +27,29 @@ test "a record holds each of several parents, and an impl needs them all" {
     impl All[Int] {}
     fn f(x: a) -> Text where All[a] = from_a(x) ++ show(x) ++ from_b(x)
     `
-  expect outcome("f(1)", several + ` impl B[Int] { fn from_b(x: Int) -> Text = "b" }`) == "a1b"
-  expect outcome("f(1)", several) == "missing requirement B[Int]; impl All[Int] needs B[Int]"
+  expect outcome(with_library("f(1)", several + ` impl B[Int] { fn from_b(x: Int) -> Text = "b" }`))
+    == "a1b"
+  expect outcome(with_library("f(1)", several))
+    == "6:6: missing requirement B[Int]; impl All[Int] needs B[Int]"
 }
 
 test "records are passed in the order of the where clause" {
   expect outcome(
-    "f(1, [2])",
-    "fn f(x: a, y: b) -> Text where Show[b], Show[a] = show(x) ++ show(y)",
+    with_library(
+      "f(1, [2])",
+      "fn f(x: a, y: b) -> Text where Show[b], Show[a] = show(x) ++ show(y)",
+    )
   ) == "12."
 }
 
 test "methods and overloaded functions are values" {
-  expect outcome("apply(1, show) ++ apply([2], twice) ++ (let f = twice in f(3))") == "12.2.33"
+  expect outcome(with_library("apply(1, show) ++ apply([2], twice) ++ (let f = twice in f(3))"))
+    == "12.2.33"
 }
 
 test "an overloaded function that's used as a value takes its arguments in order" {
   both = "fn both(x: a, y: a) -> Text where Show[a] = show(x) ++ show(y)"
-  expect outcome("let f = both in f(1, 2)", both) == "12"
+  expect outcome(with_library("let f = both in f(1, 2)", both)) == "12"
 }
 
 // Each @ is an Int that's evaluated, in the order that they're written. No ~ is evaluated.
@@ -127,14 +113,15 @@ test "an impl can be chosen by the result's type" {
     impl Default[Text] { fn default() -> Text = "none" }
     impl Default[fn(a) -> b] where Default[b] { fn default() -> fn(a) -> b = fn(_) => default() }
     `
-  expect outcome("default() ++ show(default() + 1) ++ apply(True, default())", defaults)
-    == "none6none"
+  expect outcome(
+    with_library("default() ++ show(default() + 1) ++ apply(True, default())", defaults)
+  ) == "none6none"
 }
 
 test "a recursion can build records for ever larger types" {
   nest =
     "fn nest(n: Int, x: a) -> Text where Show[a] = if n == 0 then show(x) else nest(n - 1, [x])"
-  expect outcome("nest(3, 0)", nest) == "0..."
+  expect outcome(with_library("nest(3, 0)", nest)) == "0..."
 }
 
 test "overloaded calls are found in every kind of expression" {
@@ -146,7 +133,7 @@ test "overloaded calls are found in every kind of expression" {
       Nil => show(9),
     } ++ (fn() => show(4))()
     `
-  expect outcome(body, helpers) == "14"
+  expect outcome(with_library(body, helpers)) == "14"
 }
 
 test "the program's own names never capture the compiler's" {
@@ -154,8 +141,9 @@ test "the program's own names never capture the compiler's" {
     fn show_Int() -> Text = "mine"
     fn f(show_a: a, argument_1: Text) -> Text where Show[a] = apply(show_a, twice) ++ argument_1
     `
-  expect outcome(`let show_List = "x" in f([1], show_Int()) ++ show_List`, clashing) == "1.1.minex"
-  expect outcome(`let show = fn(x) => "local" in show(True)`) == "local"
+  expect outcome(with_library(`let show_List = "x" in f([1], show_Int()) ++ show_List`, clashing))
+    == "1.1.minex"
+  expect outcome(with_library(`let show = fn(x) => "local" in show(True)`)) == "local"
 }
 
 test "an added name avoids the words of every kind of declaration" {
@@ -172,23 +160,24 @@ test "an added name avoids the words of every kind of declaration" {
 }
 
 test "a call is rejected with the missing requirement" {
-  expect outcome("twice([True])")
-    == "missing requirement Show[Bool]; twice needs Show[List[Bool]]; impl Show[List[a]] applies, but needs Show[Bool]"
-  expect outcome(`""`, "fn f(x: a) -> Text where Show[a] = shout(x)")
-    == "missing requirement Loud[a]; shout needs Loud[a]; add Loud[a] to this declaration's `where` clause"
-  expect outcome("show([])").starts_with("missing requirement Show[?]; ")
-  expect outcome("show(([]: List[Int]))") == "."
+  expect outcome(with_library("twice([True])"))
+    == "1:21: missing requirement Show[Bool]; twice needs Show[List[Bool]]; impl Show[List[a]] applies, but needs Show[Bool]"
+  expect outcome(with_library(`""`, "fn f(x: a) -> Text where Show[a] = shout(x)"))
+    == "2:36: missing requirement Loud[a]; shout needs Loud[a]; add Loud[a] to this declaration's `where` clause"
+  expect outcome(with_library("show([])")).starts_with("1:21: missing requirement Show[?]; ")
+  expect outcome(with_library("show(([]: List[Int]))")) == "."
 }
 
 test "one function's assumptions aren't another's" {
-  expect outcome(`""`, "fn u(x: a) -> Text = show(x)").starts_with("missing requirement Show[a]; ")
+  expect outcome(with_library(`""`, "fn u(x: a) -> Text = show(x)"))
+    .starts_with("2:22: missing requirement Show[a]; ")
 }
 
 test "an impl is rejected without its parents' impls" {
-  expect outcome(`""`, `impl Loud[Bool] { fn shout(x: Bool) -> Text = "" }`)
-    == "missing requirement Show[Bool]; impl Loud[Bool] needs Show[Bool]"
-  expect outcome(`""`, `impl Loud[List[a]] { fn shout(x: List[a]) -> Text = "" }`)
-    .starts_with("missing requirement Show[a]; ")
+  expect outcome(with_library(`""`, `impl Loud[Bool] { fn shout(x: Bool) -> Text = "" }`))
+    == "2:6: missing requirement Show[Bool]; impl Loud[Bool] needs Show[Bool]"
+  expect outcome(with_library(`""`, `impl Loud[List[a]] { fn shout(x: List[a]) -> Text = "" }`))
+    .starts_with("2:6: missing requirement Show[a]; ")
 }
 
 test "shuffling a file changes neither what it compiles to nor why it's rejected" (seed: u64) {
@@ -222,13 +211,10 @@ test "the check of the output notices a record of the wrong type" {
 test "a program is refused if it's only too deep once its records are passed" {
   nested = "[".repeat(30) + "1" + "]".repeat(30)
   body = "show({nested})" + ` ++ ""`.repeat(967)
-  expect outcome(body) == "an expression or a type here nests more than 1000 levels deep"
-  expect outcome(body.replace("show", "ignore"), `fn ignore(_: a) -> Text = "fits"`) == "fits"
-
-  file = "fn main() -> Text = {body}\n{library}"
-  main_number = declarations_of(file).sorted().find_where(text => text.starts_with("fn main"))
-  expect compile_file(file) fails :problem(Problem { place: some(place), .. })
-    and place.declaration == main_number
+  expect outcome(with_library(body))
+    == "1:4: an expression or a type here nests more than 1000 levels deep"
+  expect outcome(with_library(body.replace("show", "ignore"), `fn ignore(_: a) -> Text = "fits"`))
+    == "fits"
 }
 
 const shapes: [u8] = embed "../examples/shapes.dp"
@@ -252,17 +238,19 @@ test "the output has data types, then interfaces' records, then builders, then f
     == ["type Z = Z", `record A[a] {}`, `fn a_Z() -> A[Z] = A {}`, `fn main() -> Text = ""`]
 }
 
-// Why a file of these lines is rejected, with the line's text in place of its number.
-fn verdict(lines: [Text]) -> Text {
-  file = lines.join("\n")
-  _ = compile_file(file) catch rejection {
-    :problem(problem) = rejection else return "{rejection}"
-    place = problem.place else return problem.message
-    position = source.locate(file, place)
-    return "{problem.message}, at column {position.column} of {lines[position.line - 1]}"
+// Each error, with its line's text in place of that line's number.
+fn blamed(lines: [Text]) -> List<(Text, Text?, Int?)> {
+  errors_of(lines).map(error => {
+    (error.message, error.position.map(at => lines[at.line - 1]), error.position?.column)
+  })
+}
+
+fn lacks_of(lines: [Text]) -> List<rejections.Lack>? {
+  _ = compile_file(lines.join("\n")) catch rejection {
+    if rejection is :missing(lacks) { return lacks }
   }
 
-  "accepted"
+  none
 }
 
 // Cuts the words short, or drops, adds or replaces one. The first two are kept, so that they still
@@ -290,9 +278,14 @@ test "a damaged declaration gets the same error at the same word, wherever it is
     victim = rng.below(lines.size)
     _ = lines.remove(victim)
     lines.push(damaged(edit rng, declarations[victim]).join(" "))
-    when_last = verdict(lines)
-    rng.shuffle(edit lines)
-    expect verdict(lines) == when_last
+    moved = rng.sample(lines, lines.size)
+
+    // A list of missing requirements follows the file, but what it's made from doesn't.
+    if lacks_of(lines) is some(lacks) {
+      expect lacks_of(moved) == lacks
+    } else {
+      expect blamed(moved) == blamed(lines)
+    }
   }
 }
 
@@ -323,12 +316,14 @@ test "a word that begins declarations gets the error that `where` does, in any p
     // The word is the first mistake, and may be used again after that.
     (before, after) = (parts[..at].join("x"), parts[at..].join("@"))
     for next in ["", "type A = B", `fn main() -> Text = ""`] {
-      expected = verdict(["type Z = Z", "{before}where{after.replace("@", "x")}", next])
+      [expected] = headlines_of(["type Z = Z", "{before}where{after.replace("@", "x")}", next])
+        else panic("it has one error")
+      expect expected.starts_with("2:")
       for word in declaring_words {
         for later in ["x", word] {
           line = "{before}{word}{after.replace("@", later)}"
-          expect verdict(["type Z = Z", line, next])
-            == "{expected.cut_text(" of ").0.replace("`where`", "`{word}`")} of {line}"
+          expect headlines_of(["type Z = Z", line, next])
+            == [expected.replace("`where`", "`{word}`")]
         }
       }
     }
@@ -344,7 +339,7 @@ test "a declaration with a wrong name, or none, is told so wherever it is" {
     ("interface", "an interface's name", "the declaration ends here", 10),
     (`impl[a] Show[a] {}`, "an interface's name", "found `[`", 5),
   ] {
-    error = "expected {wanted}, with a capital, but {found}, at column {column} of {broken}"
+    error = "{column}: expected {wanted}, with a capital, but {found}"
     for other in [
       "type A = B",
       "type A = B(Int)",
@@ -354,7 +349,7 @@ test "a declaration with a wrong name, or none, is told so wherever it is" {
       `fn f() -> Text = "("`,
       "fn f() -> Int = [1]",
     ] {
-      expect verdict([other, broken]) == error and verdict([broken, other]) == error
+      expect outcome([other, broken]) == "2:{error}" and outcome([broken, other]) == "1:{error}"
     }
   }
 }

@@ -1,9 +1,9 @@
-// Pieces of source that several tests use. Each interface, impl and main is on one line.
+// Pieces of source that several tests use.
 import ../parser
 import ../syntax { Header }
 import ../types { Type }
 
-// A test passes another variable if its own declarations' variables should differ from it.
+// Each is one line. A test passes a variable if it should differ from the test's own.
 pub fn show_interface(variable: Str = "a") -> Text {
   "interface Show[{variable}] \{ fn show(x: {variable}) -> Text }"
 }
@@ -27,6 +27,21 @@ pub fn main_returning(body: Str) -> Text { "fn main() -> Text = {body}" }
 
 // For a test that only asks whether the other declarations are accepted.
 pub const idle_main = main_returning(`"accepted"`)
+
+pub const library = "{show_interface()}\n{show_int}\n" + `
+  interface Loud[a] extends Show[a] { fn shout(x: a) -> Text }
+  impl Loud[Int] { fn shout(x: Int) -> Text = show(x) ++ "!" }
+  impl Show[List[a]] where Show[a] {
+    fn show(xs: List[a]) -> Text = match xs { Nil => ".", Cons(x, rest) => show(x) ++ show(rest) }
+  }
+  fn twice(x: a) -> Text where Show[a] = show(x) ++ show(x)
+  fn apply(x: a, f: fn(a) -> b) -> b = f(x)
+  `
+
+// Main is on line 1, with its body from column 21, and any declarations come next.
+pub fn with_library(main_body: Str, declarations: Str = "") -> List<Text> {
+  [main_returning(main_body), declarations, library]
+}
 
 // A constructor with no fields has no parentheses.
 pub fn applied(name: Str, arguments: [Text]) -> Text {

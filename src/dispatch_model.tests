@@ -1,5 +1,5 @@
-// Compares the compiler with a model of the spec, on generated programs. The model holds types as
-// text, and matches them by trying every substitution.
+// Compares which impls are accepted, and which one each call gets, with a model, on generated
+// programs. The model holds types as text, and matches them by trying every substitution.
 //
 // Each impl's method returns the impl's name, followed by what its assumptions' methods return. So
 // what a program prints shows every record that was passed.

@@ -1,3 +1,4 @@
+// A compiled program computes what its source means.
 import ./testing/author
 import ./compiler
 import ./machine

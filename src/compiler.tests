@@ -159,27 +159,6 @@ test "an added name avoids the words of every kind of declaration" {
   expect compiled.text.contains("fn main() -> Text = show_Int_2().show(1)")
 }
 
-test "a call is rejected with the missing requirement" {
-  expect outcome(with_library("twice([True])"))
-    == "1:21: missing requirement Show[Bool]; twice needs Show[List[Bool]]; impl Show[List[a]] applies, but needs Show[Bool]"
-  expect outcome(with_library(`""`, "fn f(x: a) -> Text where Show[a] = shout(x)"))
-    == "2:36: missing requirement Loud[a]; shout needs Loud[a]; add Loud[a] to this declaration's `where` clause"
-  expect outcome(with_library("show([])")).starts_with("1:21: missing requirement Show[?]; ")
-  expect outcome(with_library("show(([]: List[Int]))")) == "."
-}
-
-test "one function's assumptions aren't another's" {
-  expect outcome(with_library(`""`, "fn u(x: a) -> Text = show(x)"))
-    .starts_with("2:22: missing requirement Show[a]; ")
-}
-
-test "an impl is rejected without its parents' impls" {
-  expect outcome(with_library(`""`, `impl Loud[Bool] { fn shout(x: Bool) -> Text = "" }`))
-    == "2:6: missing requirement Show[Bool]; impl Loud[Bool] needs Show[Bool]"
-  expect outcome(with_library(`""`, `impl Loud[List[a]] { fn shout(x: List[a]) -> Text = "" }`))
-    .starts_with("2:6: missing requirement Show[a]; ")
-}
-
 test "shuffling a file changes neither what it compiles to nor why it's rejected" (seed: u64) {
   ending = each(`show([1])`, `show(True) ++ shout("")`, `"" fn f() -> A = 1 fn g() -> B = 1`)
   var declarations = source.split("{library} fn main() -> Text = {ending}").map(piece => piece.text)

@@ -19,15 +19,6 @@ fn complaint(subject: Type) -> List<Text> {
   [problem.message] + problem.details
 }
 
-test "a rejection names the missing requirement, and how the call came to need it" {
-  expect complaint(type_of("List[List[Bool]]")) == [
-    "missing requirement Show[Bool]",
-    "show needs Show[List[List[Bool]]]",
-    "impl Show[List[a]] applies, but needs Show[List[Bool]]",
-    "impl Show[List[a]] applies, but needs Show[Bool]",
-  ]
-}
-
 test "it says what to do about a variable, or a type that isn't settled" {
   expect complaint(:variable("t")).last() == "add Show[t] to this declaration's `where` clause"
   for unsettled in [Type.unknown(0), :named("Maybe", [:unknown(0)])] {

@@ -141,139 +141,15 @@ test "a byte order mark takes no column, and only the file's first is skipped" w
   })
 }
 
-// Both commands have to print just these errors.
-fn expect_errors(lines: [Text], errors: Str) {
-  scenarios.run(main, autostart: false, files: [("main.dp", lines.join("\n"))], () => {
+// Both commands have to print just these errors for the file main.dp, which has these parts. Other
+// rules' tests use this too.
+pub fn expect_errors(parts: [Text], errors: Str) {
+  scenarios.run(main, autostart: false, files: [("main.dp", parts.join("\n"))], () => {
     for command in ["compile", "run"] {
       expect run_command("{command} main.dp")
         == CommandResult { exit_code: 1, stderr: "{errors}\n" }
     }
   })
-}
-
-test "every field's missing impls are listed together" with scenarios {
-  declarations = `
-    record Task { title: Text, days: Int, done: Bool } derives Eq, Ord, Show
-    fn main() -> Text = "unused"
-    `
-  expect_errors(derivable_interfaces() + [declarations], `
-    main.dp:4:60: error: missing requirement Eq[Text]
-      the field title of Task needs Eq[Text]
-    main.dp:4:60: error: missing requirement Eq[Int]
-      the field days of Task needs Eq[Int]
-    main.dp:4:60: error: missing requirement Eq[Bool]
-      the field done of Task needs Eq[Bool]
-    main.dp:4:64: error: missing requirement Ord[Text]
-      the field title of Task needs Ord[Text]
-    main.dp:4:64: error: missing requirement Ord[Int]
-      the field days of Task needs Ord[Int]
-    main.dp:4:64: error: missing requirement Ord[Bool]
-      the field done of Task needs Ord[Bool]
-    main.dp:4:69: error: missing requirement Show[Text]
-      the field title of Task needs Show[Text]
-    main.dp:4:69: error: missing requirement Show[Int]
-      the field days of Task needs Show[Int]
-    main.dp:4:69: error: missing requirement Show[Bool]
-      the field done of Task needs Show[Bool]
-    `)
-}
-
-test "a requirement is reported once, for a call or for a function that's used as a value"
-    with scenarios {
-  declarations = `
-    impl Show[List[a]] where Show[a] { fn show(x: List[a]) -> Text = match x { Nil => "", Cons(h, t) => show(h) ++ show(t) } }
-    fn main() -> Text =
-      show([True]) ++ show(False)
-      ++ (let held = show in held("a"))
-    `
-  expect_errors([show_interface(), declarations], `
-    main.dp:4:3: error: missing requirement Show[Bool]
-      show needs Show[List[Bool]]
-      impl Show[List[a]] applies, but needs Show[Bool]
-    main.dp:5:18: error: missing requirement Show[Text]
-      show needs Show[Text]
-    `)
-}
-
-test "a requirement of a type variable is reported once for each declaration" with scenarios {
-  declarations = `
-    fn first(x: a) -> Text = show(x) ++ show(x)
-    fn last(x: a) -> Text = show(x)
-    fn main() -> Text = "unused"
-    `
-  expect_errors([show_interface(), declarations], """
-    main.dp:2:26: error: missing requirement Show[a]
-      show needs Show[a]
-      add Show[a] to this declaration's `where` clause
-    main.dp:3:25: error: missing requirement Show[a]
-      show needs Show[a]
-      add Show[a] to this declaration's `where` clause
-    """)
-}
-
-test "each of a call's records gives one error" with scenarios {
-  declarations = `
-    type Pair[a, b] = Pair(a, b) derives Show
-    fn both(x: a, y: b) -> Text where Show[a], Show[b] = show(x) ++ show(y)
-    fn main() -> Text = both(Pair(True, "a"), 1) ++ show([1])
-    `
-  expect_errors([show_interface(), declarations], `
-    main.dp:4:21: error: missing requirement Show[Bool]
-      both needs Show[Pair[Bool, Text]]
-      impl Show[Pair[a, b]] applies, but needs Show[Bool]
-    main.dp:4:21: error: missing requirement Show[Int]
-      both needs Show[Int]
-    main.dp:4:49: error: missing requirement Show[List[Int]]
-      show needs Show[List[Int]]
-    `)
-}
-
-test "an impl's missing parent is listed with what its methods lack" with scenarios {
-  declarations = `
-    impl Ord[List[Int]] {
-      fn less(x: List[Int], y: List[Int]) -> Bool = !equal(x, y) && less(1, 2)
-    }
-    fn main() -> Text = "unused"
-    `
-  expect_errors([eq_interface(), ord_interface(), declarations], `
-    main.dp:3:6: error: missing requirement Eq[List[Int]]
-      impl Ord[List[Int]] needs Eq[List[Int]]
-    main.dp:4:65: error: missing requirement Ord[Int]
-      less needs Ord[Int]
-    `)
-}
-
-test "a type error that comes first is the only error" with scenarios {
-  declarations = `
-    fn broken() -> Int = "a"
-    fn main() -> Text = show(1) ++ show(True)
-    `
-  expect_errors([show_interface(), declarations], `
-    main.dp:2:22: error: expected Int, but found Text
-    `)
-}
-
-// Main shows a value of each of these types in turn, from line 15 on.
-fn showing(names: Str) -> Text {
-  types = "ABCDEFGHIJKL".chars.map(name => "type {name} = {name}\n").join("")
-  calls = names.chars.map(name => "  ++ show({name})\n").join("")
-  "{show_interface()}\n{types}fn main() -> Text = \"\"\n{calls}"
-}
-
-test "ten errors are shown, and any other requirements are counted once" with scenarios {
-  (names, ending) = each(
-    ("ABCDEFGHIJ", ""),
-    ("ABCDEFGHIJA", ""),
-    ("ABCDEFGHIJK", "\nand 1 more"),
-    ("ABCDEFGHIJKLAL", "\nand 2 more"),
-  )
-
-  first_ten = List.filled_by(10, at => {
-    requirement = "Show[{names[at..at + 1]}]"
-    "main.dp:{15 + at}:6: error: missing requirement {requirement}\n  show needs {requirement}"
-  })
-
-  expect_errors([showing(names)], first_ten.join("\n") + ending)
 }
 
 test "a join of over 1,000,000,000 bytes ends the run at its operator" with scenarios {

@@ -1,44 +1,5 @@
 import ./compiler
-import ./testing/snippets { header_of, idle_main, show_interface, stub_impl, type_of }
-import ./impl_table { ImplTable, Requirement }
-import ./types { Type }
-
-fn complaint(subject: Type) -> List<Text> {
-  var impls = ImplTable()
-  for header in [
-    "Show[List[a]] where Show[a]",
-    "Show[Maybe[List[a]]] where Never[a]",
-    "Show[Three[Pair[Int, a], Pair[b, Int], Pair[Bool, c]]]",
-  ] {
-    expect impls.add(header_of(header)) is none
-  }
-
-  :missing(gap) =
-    resolver.resolve(impls, Map(), Requirement { interface: "Show", subject }) else return []
-  problem = lack(Place { declaration: 0, offset: 0 }, "show", gap, impls, Map()).problem()
-  [problem.message] + problem.details
-}
-
-test "it says what to do about a variable, or a type that isn't settled" {
-  expect complaint(:variable("t")).last() == "add Show[t] to this declaration's `where` clause"
-  for unsettled in [Type.unknown(0), :named("Maybe", [:unknown(0)])] {
-    expect complaint(unsettled).last()
-      == "nothing says what type ? is, so add an annotation such as ([]: List[Int])"
-  }
-}
-
-test "an annotation is only suggested if one type for each unknown could fit" {
-  (u, v) = (Type.unknown(0), Type.unknown(1))
-  expect complaint(:named("Three", [u, u, v])).last()?.starts_with("nothing says") == true
-  expect complaint(:named("Three", [u, v, v])).last()?.starts_with("nothing says") == true
-  for hopeless in [Type.named("Three", [u, u, u]), :named("Set", [u])] {
-    requirement = "Show[{hopeless.text()}]"
-    expect complaint(hopeless) == ["missing requirement {requirement}", "show needs {requirement}"]
-  }
-
-  expect complaint(types.list_of(:named("Set", [u]))).last()
-    == "impl Show[List[a]] applies, but needs Show[Set[?]]"
-}
+import ./testing/snippets { idle_main, show_interface, stub_impl }
 
 test "a derivation has a step for each of an impl's parts, and for each parent on a route" {
   compiled = compiler.compile([

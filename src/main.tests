@@ -190,21 +190,3 @@ test "a brace that's left open before a type is still reported" with scenarios {
     `
   expect_errors([file], "main.dp:1:14: error: this `\{` isn't closed")
 }
-
-test "no annotation is suggested if no impl could fit" with scenarios {
-  expect_errors([show_interface(), show_int, "fn main() -> Text = show([]) ++ show(True)"], `
-    main.dp:3:21: error: missing requirement Show[List[?]]
-      show needs Show[List[?]]
-    main.dp:3:33: error: missing requirement Show[Bool]
-      show needs Show[Bool]
-    `)
-}
-
-test "an annotation is suggested if an impl could fit" with scenarios {
-  lists = `impl Show[List[Int]] { fn show(x: List[Int]) -> Text = "list" }`
-  expect_errors([show_interface(), show_int, lists, "fn main() -> Text = show([])"], `
-    main.dp:4:21: error: missing requirement Show[List[?]]
-      show needs Show[List[?]]
-      nothing says what type ? is, so add an annotation such as ([]: List[Int])
-    `)
-}

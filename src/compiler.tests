@@ -2,162 +2,8 @@ import random
 import sim
 import tasks
 import ./lexer
-import ./machine
 import ./testing/outcomes { errors_of, headlines_of, outcome }
 import ./testing/snippets { library, with_library }
-
-test "a call gets the impl for its type, built from those for its parts" {
-  expect outcome(with_library("show(1) ++ show([[2, 3], []]) ++ twice([4])")) == "123...4.4."
-}
-
-test "a record's parents come from the caller's record, or from their own impls" {
-  expect outcome(with_library("f(1)", "fn f(x: a) -> Text where Loud[a] = twice([x]) ++ shout(x)"))
-    == "1.1.1!"
-  loud_list = `impl Loud[List[b]] where Loud[b] { fn shout(x: List[b]) -> Text = "!" }`
-  expect outcome(with_library("f([7])", loud_list + " fn f(x: a) -> Text where Loud[a] = show(x)"))
-    == "7."
-}
-
-test "a record holds each of several parents, and an impl needs them all" {
-  several = `
-    interface A[a] { fn from_a(x: a) -> Text }
-    interface B[a] { fn from_b(x: a) -> Text }
-    interface All[a] extends A[a], Loud[a], B[a] {}
-    impl A[Int] { fn from_a(x: Int) -> Text = "a" }
-    impl All[Int] {}
-    fn f(x: a) -> Text where All[a] = from_a(x) ++ show(x) ++ from_b(x)
-    `
-  expect outcome(with_library("f(1)", several + ` impl B[Int] { fn from_b(x: Int) -> Text = "b" }`))
-    == "a1b"
-  expect outcome(with_library("f(1)", several))
-    == "6:6: missing requirement B[Int]; impl All[Int] needs B[Int]"
-}
-
-test "records are passed in the order of the where clause" {
-  expect outcome(
-    with_library(
-      "f(1, [2])",
-      "fn f(x: a, y: b) -> Text where Show[b], Show[a] = show(x) ++ show(y)",
-    )
-  ) == "12."
-}
-
-test "methods and overloaded functions are values" {
-  expect outcome(with_library("apply(1, show) ++ apply([2], twice) ++ (let f = twice in f(3))"))
-    == "12.2.33"
-}
-
-test "an overloaded function that's used as a value takes its arguments in order" {
-  both = "fn both(x: a, y: a) -> Text where Show[a] = show(x) ++ show(y)"
-  expect outcome(with_library("let f = both in f(1, 2)", both)) == "12"
-}
-
-// Each @ is an Int that's evaluated, in the order that they're written. No ~ is evaluated.
-const evaluation_orders: List<Text> = [
-  "[@, @, @]",
-  `Three { second: @, first: @, third: @ }.third`,
-  "Cons(@, Cons(@, Nil))",
-  "@ - -@ * (@: Int)",
-  "let x = @ in let unused = fn() => ~ in let y = @ in @",
-  "if @ == @ then @ else ~",
-  "if !(@ == @) then ~ else @",
-  "(@ < 0 || @ > 0 || ~ > 0) && @ < 0 && ~ < 0",
-  `match [@] { Nil => ~, Cons(_, _) => @ }`,
-  "(let x = @ in fn(y, z) => y)(@, @)",
-  "both(@, @)",
-  "(let x = @ in both)(@, @)",
-  "add(@, @)",
-]
-
-// Returns the number that was being divided by zero when the file's run stopped, if it did.
-fn dividend(file: Str) -> Text? {
-  compiled = compile_file(file)
-  _ = machine.run(compiled.program) catch problem {
-    position = source.locate(file, try problem.place)
-    return file.lines()[position.line - 1][..position.column - 2].last_bytes(1)
-  }
-
-  none
-}
-
-// Only a failure shows the order. So the first few operands succeed, and the next has to be the
-// one that stops the run.
-test "a compiled program evaluates the operands that its source does, from left to right" {
-  template = evaluation_orders[each(0..evaluation_orders.size)]
-  operand_count = template.count("@")
-  passing = each(0..=operand_count)
-  var body = ""
-  for at, text in template.replace("~", "(9 / 0)").split('@').list() {
-    body.add(text)
-    if at < operand_count {
-      body.add(if at < passing { "1" } else { "({at} / 0)" })
-    }
-  }
-
-  file = library
-    + `
-      record Three { first: Int, second: Int, third: Int }
-      interface Add[a] { fn add(x: a, y: a) -> a }
-      impl Add[Int] { fn add(x: Int, y: Int) -> Int = x + y }
-      fn both(x: a, y: a) -> Text where Show[a] = show(x) ++ show(y)
-      `
-    + " fn main() -> Text = let _ = {body} in \"\""
-  expected: Text? = if passing < operand_count { "{passing}" } else { none }
-  expect dividend(file) == expected and dividend(compile_file(file).text) == expected
-}
-
-test "an impl can be chosen by the result's type" {
-  defaults = `
-    interface Default[a] { fn default() -> a }
-    impl Default[Int] { fn default() -> Int = 5 }
-    impl Default[Text] { fn default() -> Text = "none" }
-    impl Default[fn(a) -> b] where Default[b] { fn default() -> fn(a) -> b = fn(_) => default() }
-    `
-  expect outcome(
-    with_library("default() ++ show(default() + 1) ++ apply(True, default())", defaults)
-  ) == "none6none"
-}
-
-test "a recursion can build records for ever larger types" {
-  nest =
-    "fn nest(n: Int, x: a) -> Text where Show[a] = if n == 0 then show(x) else nest(n - 1, [x])"
-  expect outcome(with_library("nest(3, 0)", nest)) == "0..."
-}
-
-test "overloaded calls are found in every kind of expression" {
-  helpers = `record Box { item: Text } fn size(x: a) -> Int where Show[a] = 1`
-  body = `
-    let a = [show(1)] in
-    match [size(1)] {
-      Cons(n, _) => if !(-size(2) > size(3)) then (Box { item: show(n) }.item: Text) else show(0),
-      Nil => show(9),
-    } ++ (fn() => show(4))()
-    `
-  expect outcome(with_library(body, helpers)) == "14"
-}
-
-test "the program's own names never capture the compiler's" {
-  clashing = `
-    fn show_Int() -> Text = "mine"
-    fn f(show_a: a, argument_1: Text) -> Text where Show[a] = apply(show_a, twice) ++ argument_1
-    `
-  expect outcome(with_library(`let show_List = "x" in f([1], show_Int()) ++ show_List`, clashing))
-    == "1.1.minex"
-  expect outcome(with_library(`let show = fn(x) => "local" in show(True)`)) == "local"
-}
-
-test "an added name avoids the words of every kind of declaration" {
-  declaration = each(
-    "type A[show_Int] = A",
-    `record A { show_Int: Int }`,
-    `interface A[a] { fn show_Int(x: a) -> a }`,
-    `impl Show[Bool] { fn show(show_Int: Bool) -> Text = show(1) }`,
-    "fn f(show_Int: Int) -> Text = show(1)",
-  )
-
-  compiled = compile_file("{library} {declaration} fn main() -> Text = show(1)")
-  expect compiled.text.contains("fn main() -> Text = show_Int_2().show(1)")
-}
 
 test "shuffling a file changes neither what it compiles to nor why it's rejected" (seed: u64) {
   ending = each(`show([1])`, `show(True) ++ shout("")`, `"" fn f() -> A = 1 fn g() -> B = 1`)

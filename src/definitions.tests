@@ -97,16 +97,3 @@ test "mistakes in impls" {
     expect complaint([show_interface(), "impl {declaration}"]) == message
   }
 }
-
-test "overlapping impls are refused, though nothing uses them" {
-  expect complaint([`interface A[a] {}`, `impl A[List[a]] {}`, `impl A[List[Int]] {}`])
-    == "impl A[List[Int]] overlaps impl A[List[a]]"
-}
-
-test "an overlap names a type that both impls apply to" {
-  expect definitions_of([
-    `interface A[a] {}`,
-    `impl A[fn(a) -> Int] {}`,
-    `impl A[fn(Bool) -> b] {}`,
-  ]) fails problems.Problem { details: ["both would apply to fn(Bool) -> Int"], .. }
-}

@@ -1,5 +1,5 @@
-import ./testing/author
 import ./parser
+import ./testing/author
 
 // Checks the body of `fn f(x: a, p: Pair[Int, a]) -> Int`.
 fn verdict(body: Str) -> Text {

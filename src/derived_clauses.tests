@@ -2,8 +2,8 @@
 // model starts from empty clauses, and goes over every type again until nothing is added.
 import random
 import ./compiler
-import ./types { Type }
 import ./testing/snippets { derivable_interfaces, idle_main, impl_header, stub_impl }
+import ./types { Type }
 
 // An interface, and the position of the variable that it's assumed of.
 type Assumed = (Text, Int)

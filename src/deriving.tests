@@ -1,13 +1,11 @@
-import random
 import ./compiler
-import ./lexer
 import ./machine
 import ./problems
 import ./source
+import ./testing/outcomes { compiled_from, outcome }
 import ./testing/snippets {
   eq_interface, idle_main, main_returning, ord_interface, show_int, show_interface,
 }
-import ./testing/outcomes { compiled_from, outcome }
 
 const show_library = "{show_interface()}\n{show_int}\n" + `
   impl Show[List[a]] where Show[a] { fn show(xs: List[a]) -> Text = match xs { Nil => ".", Cons(x, rest) => show(x) ++ ";" ++ show(rest) } }
@@ -308,20 +306,4 @@ test "a last field is compared by a tail call, and a run that's too deep has a r
   deep = compiler.compile_file(shown).program
   expect machine.run(deep, stack_limit: 20) fails problems.Problem { place: some(place), .. }
     and source.locate(shown, place).line == 1
-}
-
-// A mistake in what's derived would panic in the compiler's check of its output.
-test "a program that derives, with one name changed, is compiled or rejected" (seed: u64) {
-  var rng = random.new(seed)
-  tokens = lexer.tokenize(tree.utf8_lossy())
-  names =
-    List.filled_by(tokens.size, at => at).filter(at => tokens[at].kind is :lower_name | :upper_name)
-  var words = tokens.map(token => token.spelling)
-  words[names[rng.below(names.size)]] = tokens[names[rng.below(names.size)]].spelling
-  file = words.join(" ")
-  _ = compiler.compile_file(file) catch rejection {
-    for place in rejection.errors(file).filter_map(problem => problem.place) {
-      expect source.locate(file, place).column <= file.size + 1
-    }
-  }
 }

@@ -1,12 +1,12 @@
 // Reads a compiled program's explanations as a person would. Each step has to be true of the
 // source, and following the steps has to lead to the record that the code beside them passes.
-import ./testing/author
 import ./compiler
-import ./testing/snippets { type_of }
 import ./parser
 import ./printer
-import ./testing/samples { Need, Sample, Sort }
 import ./syntax { DataType, Expr, Function }
+import ./testing/author
+import ./testing/samples { Need, Sample, Sort }
+import ./testing/snippets { type_of }
 import ./types { Type }
 
 // A function of the compiled program, and the lines of the comment above it.

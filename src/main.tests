@@ -1,14 +1,22 @@
-// These tests run the real main on a simulated machine.
+// The command's input, output and exit codes. These tests run the real main on a simulated machine.
 import server/scenarios { CommandResult, run_command, start_command }
-import ./testing/snippets {
-  derivable_interfaces, eq_interface, ord_interface, show_int, show_interface,
-}
 
 const hello =
   "fn main() -> Text = greet(\"you\")\nfn greet(who: Text) -> Text = \"hello, \" ++ who\n"
 
 fn with_tool(scene: fn()) {
   scenarios.run(main, autostart: false, files: [("hello.dp", hello)], scene)
+}
+
+// Both commands have to print just these errors for the file main.dp, which has these parts. Other
+// rules' tests use this too.
+pub fn expect_errors(parts: [Text], errors: Str) {
+  scenarios.run(main, autostart: false, files: [("main.dp", parts.join("\n"))], () => {
+    for command in ["compile", "run"] {
+      expect run_command("{command} main.dp")
+        == CommandResult { exit_code: 1, stderr: "{errors}\n" }
+    }
+  })
 }
 
 test "a program is compiled or run, from a file or standard input" with scenarios {
@@ -48,6 +56,21 @@ test "the other exit codes" with scenarios {
     expect run_command("--help").stdout.contains("usage")
     expect run_command("run -", input: "fn main() -> Text = int_to_text(1 / 0)")
       == CommandResult { exit_code: 4, stderr: "-:1:35: error: division by zero\n" }
+  })
+}
+
+test "a run that fails in a method is reported there, before a later operand fails" with scenarios {
+  input = `
+    interface Half[a] { fn part(x: a, n: Int) -> Int }
+    fn main() -> Text = int_to_text(add(part(7, 0), 9223372036854775807 + 1))
+    fn add(x: Int, y: Int) -> Int = x + y
+    impl Half[Int] {
+      fn part(x: Int, n: Int) -> Int = x / n
+    }
+    `
+  with_tool(() => {
+    expect run_command("run -", input)
+      == CommandResult { exit_code: 4, stderr: "-:5:38: error: division by zero\n" }
   })
 }
 
@@ -98,37 +121,6 @@ test "a missing requirement is reported at the call" with scenarios {
   })
 }
 
-test "an error is reported at the same word, wherever its declaration is moved" with scenarios {
-  (first, second) = (each(0..3), each(0..4))
-  var lines: List<Text> = ["type A = B", "fn z() -> A = 1"]
-  lines.insert(first, "fn a() -> A = B")
-  lines.insert(second, "  fn main() -> Text = B")
-  stderr = "-:{second + 1}:23: error: expected Text, but found A\n"
-  with_tool(() => {
-    expect run_command("compile -", input: lines.join("\n"))
-      == CommandResult { exit_code: 1, stderr }
-  })
-}
-
-test "a brace that's left open is reported there, wherever its declaration is moved"
-    with scenarios {
-  with_tool(() => {
-    for (broken, column) in [
-      (`record R { x: Int`, 10),
-      (`record R { x:`, 10),
-      (`fn f() -> Int = match True { _ => 1`, 28),
-      (`interface A[a] { fn f(x: a) -> Int`, 16),
-      (`impl A[Int] { fn f(x: Int) -> Int = x`, 13),
-      (`impl A[Int] { fn f() -> Int = match True { _ => 1 fn g() -> Int = 2 }`, 42),
-    ] {
-      for (input, line) in [("{broken}\n{hello}", 1), ("{hello}{broken}", 3)] {
-        stderr = "-:{line}:{column}: error: this `\{` isn't closed\n"
-        expect run_command("compile -", input) == CommandResult { exit_code: 1, stderr }
-      }
-    }
-  })
-}
-
 test "a byte order mark takes no column, and only the file's first is skipped" with scenarios {
   with_tool(() => {
     for (input, stderr) in [
@@ -141,17 +133,6 @@ test "a byte order mark takes no column, and only the file's first is skipped" w
   })
 }
 
-// Both commands have to print just these errors for the file main.dp, which has these parts. Other
-// rules' tests use this too.
-pub fn expect_errors(parts: [Text], errors: Str) {
-  scenarios.run(main, autostart: false, files: [("main.dp", parts.join("\n"))], () => {
-    for command in ["compile", "run"] {
-      expect run_command("{command} main.dp")
-        == CommandResult { exit_code: 1, stderr: "{errors}\n" }
-    }
-  })
-}
-
 test "a join of over 1,000,000,000 bytes ends the run at its operator" with scenarios {
   grow = "fn grow(n: Int, t: Text) -> Text = if n == 0 then t else grow(n - 1, t ++ t)"
   with_tool(() => {
@@ -159,34 +140,4 @@ test "a join of over 1,000,000,000 bytes ends the run at its operator" with scen
     expect run_command("run -", input)
       == CommandResult { exit_code: 4, stderr: "-:1:72: error: the text is too long\n" }
   })
-}
-
-test "a reserved word that's used as a name is reported at that word" with scenarios {
-  expect_errors(
-    [`record Token { type: Int, text: Text }`, hello],
-    "main.dp:1:16: error: expected a field, in lower case, but found `type`",
-  )
-}
-
-test "a reserved word in an impl isn't taken for its open brace" with scenarios {
-  declarations = `
-    record Row { id: Int }
-    impl Show[Row] {
-      fn show(record: Row) -> Text = int_to_text(record.id)
-    }
-    fn main() -> Text = "ok"
-    `
-  expect_errors(
-    [show_interface(), declarations],
-    "main.dp:4:11: error: expected a name, in lower case, but found `record`",
-  )
-}
-
-test "a brace that's left open before a type is still reported" with scenarios {
-  file = `
-    record Token { kind: Int,
-    type Kind = Word | Number
-    fn main() -> Text = "ok"
-    `
-  expect_errors([file], "main.dp:1:14: error: this `\{` isn't closed")
 }

@@ -1,10 +1,10 @@
 // A compiled program computes what its source means.
-import ./testing/author
 import ./compiler
 import ./machine
-import ./testing/interpreter
 import ./source
 import ./syntax { Program }
+import ./testing/author
+import ./testing/interpreter
 import ./testing/snippets { library }
 
 const digits = ascii_set("0123456789")

@@ -1,11 +1,11 @@
 // Compares the list of missing requirements with a model, on generated programs.
 import random
 import scan
-import ./testing/author
 import ./compiler
-import ./types { Type }
-import ./testing/snippets { derivable_interfaces, idle_main, stub_impl }
+import ./testing/author
 import ./testing/outcomes { Reported, errors_of }
+import ./testing/snippets { derivable_interfaces, idle_main, stub_impl }
+import ./types { Type }
 
 // A record that a line needs. `user` is how the error's details name what needs it.
 type Need { column: Int, user: Text, interface: Text, term: Type }

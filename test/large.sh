@@ -125,7 +125,7 @@ done
 expect_output ring.dp 'C1(End(1))'
 [ "$("$PROGRAM" compile ring.dp | grep -c '^# Derived: impl Ord.* where Ord\[a\]$')" = 1001 ]
 
-# src/memory.tests bounds the memory of smaller runs like these.
+# src/function_values.tests and src/joining_texts.tests bound the memory of smaller such runs.
 cat derivable - > report.dp <<'END'
 fn line(x: a) -> Text where Show[a] = show(x) ++ "\n"
 fn report(n: Int, text: Text, format: fn(Int) -> Text) -> Text =

@@ -1,6 +1,6 @@
-// What becomes of a program. Each helper takes the file's parts, and puts a line break between
-// them.
+// What becomes of a program. It's given as parts of a file, with a line break between each two.
 import scan
+import tasks
 import ../compiler { Compiled }
 import ../machine
 import ../source
@@ -59,4 +59,12 @@ pub fn outcome(parts: [Text]) -> Text {
   }
 
   output_of(compiled)
+}
+
+// The output of one run, with a small stack. The test fails if it holds more than this many bytes.
+pub fn output_within(memory: Int, parts: [Text]) -> Text {
+  program = compiled_from(parts).program
+  tasks.isolated(limits: tasks.Limits { memory }, () => {
+    machine.run(program, stack_limit: 20_000) catch problem { "error: {problem.message}" }
+  })
 }

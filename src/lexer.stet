@@ -1,6 +1,6 @@
 // Cuts text into tokens.
 import scan
-import ./layout
+import ./source_claims
 
 pub type Kind =
   | lower_name  // a variable, a function, a field or a type variable
@@ -32,7 +32,7 @@ pub table is_long_symbol(first: u8, second: u8) -> Bool {
 
 pub fn tokenize(text: Str, start: Size = 0) -> List<Token> {
   require start <= text.size
-  claim offset_of(text, result, 0) == layout.gap_end(text, start, false)
+  claim offset_of(text, result, 0) == source_claims.gap_end(text, start, false)
   claim every at in 0..result.size { is_token(text, result[at], offset_of(text, result, at + 1)) }
 
   var tokens = List<Token>()
@@ -59,13 +59,13 @@ pub spec fn offset_of(text: [u8], tokens: [Token], at: Int) -> Int {
 // Whether the text has this token, and has the one after it at `next`.
 pub spec fn is_token(text: [u8], token: Token, next: Int) -> Bool {
   token.offset < text.size
-    and token.spelling == layout.spelling_at(text, token.offset)
-    and next == layout.next_token(text, token.offset)
+    and token.spelling == source_claims.spelling_at(text, token.offset)
+    and next == source_claims.next_token(text, token.offset)
 }
 
 fn skip_gap(text: [u8], start: Size) -> Size {
   require start <= text.size
-  claim result == layout.gap_end(text, start, false)
+  claim result == source_claims.gap_end(text, start, false)
 
   var is_comment = false
   for at in start..text.size {
@@ -79,7 +79,7 @@ fn skip_gap(text: [u8], start: Size) -> Size {
 
 fn skip_token(text: [u8], start: Size) -> Size {
   require start < text.size
-  claim result == layout.token_end(text, start)
+  claim result == source_claims.token_end(text, start)
 
   first = text[start]
   if word_characters.has(first) { return text.skip(start + 1, word_characters) }
@@ -95,7 +95,7 @@ fn skip_token(text: [u8], start: Size) -> Size {
 
 fn skip_string(text: [u8], start: Size) -> Size {
   require start <= text.size
-  claim result == layout.string_end(text, start, false)
+  claim result == source_claims.string_end(text, start, false)
 
   var is_escaped = false
   for at in start..text.size {

@@ -1,12 +1,13 @@
 // The proof that a declaration is cut out of a file in the same way, whatever is around it.
-import ./layout {
-  Seen, character_end, declarations_from, gap_end, next_token, spelling_at, starts_declaration,
-  string_end, token_end,
+import ./source_claims {
+  TokenContext, character_end, declarations_from, gap_end, next_token, spelling_at,
+  starts_declaration, string_end, token_end,
 }
 
 // After any byte order mark, the file is these blocks, with a line break between each two.
 pub spec fn is_made_of(file: [u8], blocks: [Text]) -> Bool {
-  file[layout.text_start(file)..] == joined(blocks) and every block in blocks { is_whole(block) }
+  file[source_claims.text_start(file)..] == joined(blocks)
+    and every block in blocks { is_whole(block) }
 }
 
 pub spec fn joined(blocks: [Text]) -> [u8] {
@@ -22,20 +23,20 @@ pub spec fn joined(blocks: [Text]) -> [u8] {
 // needn't be valid otherwise.
 pub spec fn is_whole(block: [u8]) -> Bool {
   first = gap_end(block, 0, false)
-  begins_afresh(block, first) and ends_closed(block, first, Seen {})
+  begins_afresh(block, first) and ends_closed(block, first, TokenContext {})
 }
 
 pub spec fn begins_afresh(text: [u8], at: Int) -> Bool {
-  at == text.size or starts_declaration(text, at, Seen {})
+  at == text.size or starts_declaration(text, at, TokenContext {})
 }
 
-// Whether no brace is open at the end, if `seen` is about the tokens before the one at `at`.
-pub spec fn ends_closed(block: [u8], at: Int, seen: Seen) -> Bool {
+// Whether no brace is open at the end, if `context` is about the tokens before the one at `at`.
+pub spec fn ends_closed(block: [u8], at: Int, context: TokenContext) -> Bool {
   require 0 <= at <= block.size
   decreases block.size - at
 
-  if at == block.size { return seen.open_braces <= 0 }
-  before = if starts_declaration(block, at, seen) { Seen {} } else { seen }
+  if at == block.size { return context.open_braces <= 0 }
+  before = if starts_declaration(block, at, context) { TokenContext {} } else { context }
   ends_closed(block, next_token(block, at), before.and_then(spelling_at(block, at)))
 }
 
@@ -44,10 +45,10 @@ pub proof fn keeps_declarations(file: [u8], moved: [u8], blocks: [Text], shuffle
   require is_permutation(blocks, shuffled)
   require is_made_of(file, blocks), is_made_of(moved, shuffled)
 
-  claim is_permutation(layout.declarations(file), layout.declarations(moved))
+  claim is_permutation(source_claims.declarations(file), source_claims.declarations(moved))
 
-  cut_by_blocks(file, layout.text_start(file), blocks)
-  cut_by_blocks(moved, layout.text_start(moved), shuffled)
+  cut_by_blocks(file, source_claims.text_start(file), blocks)
+  cut_by_blocks(moved, source_claims.text_start(moved), shuffled)
   prove every text in in_blocks(blocks) + in_blocks(shuffled) {
     in_blocks(blocks).count_of(text) == in_blocks(shuffled).count_of(text)
   } by {
@@ -62,7 +63,7 @@ spec fn declarations_after(text: [u8], at: Int) -> [[u8]] {
   require 0 <= at <= text.size
 
   first = gap_end(text, at, false)
-  declarations_from(text, first, first, Seen {})
+  declarations_from(text, first, first, TokenContext {})
 }
 
 // The declarations that each block would have as a file of its own.
@@ -93,8 +94,8 @@ proof fn cut_by_blocks(file: [u8], offset: Int, blocks: [Text]) {
   first = gap_end(block, 0, false)
   same_gap(file, offset, block, 0, false)
   if first < block.size {
-    same_start(file, offset, block, first, Seen {})
-    same_declarations(file, offset, block, first, first, Seen {})
+    same_start(file, offset, block, first, TokenContext {})
+    same_declarations(file, offset, block, first, first, TokenContext {})
   }
 }
 
@@ -114,36 +115,44 @@ spec fn in_file(file: [u8], offset: Int, block: [u8], at: Int) -> Int {
   if at < block.size { offset + at } else { gap_end(file, offset + block.size, false) }
 }
 
-proof fn same_declarations(file: [u8], offset: Int, block: [u8], start: Int, at: Int, seen: Seen) {
+proof fn same_declarations(
+  file: [u8],
+  offset: Int,
+  block: [u8],
+  start: Int,
+  at: Int,
+  context: TokenContext,
+) {
   require has_lines(file, offset, block), 0 <= start <= at < block.size
   require begins_afresh(file, in_file(file, offset, block, block.size))
-  require ends_closed(block, at, seen), seen == Seen {} or not starts_declaration(block, at, seen)
+  require ends_closed(block, at, context),
+    context == TokenContext {} or not starts_declaration(block, at, context)
   decreases block.size - at
 
-  claim declarations_from(file, offset + start, offset + at, seen)
-    == declarations_from(block, start, at, seen) + declarations_after(file, offset + block.size)
+  claim declarations_from(file, offset + start, offset + at, context)
+    == declarations_from(block, start, at, context) + declarations_after(file, offset + block.size)
 
   same_token(file, offset, block, at)
   next = next_token(block, at)
-  now_seen = seen.and_then(spelling_at(block, at))
-  prove ends_closed(block, next, now_seen)
+  next_context = context.and_then(spelling_at(block, at))
+  prove ends_closed(block, next, next_context)
   if next < block.size {
-    same_start(file, offset, block, next, now_seen)
-    if starts_declaration(block, next, now_seen) {
-      same_declarations(file, offset, block, next, next, Seen {})
+    same_start(file, offset, block, next, next_context)
+    if starts_declaration(block, next, next_context) {
+      same_declarations(file, offset, block, next, next, TokenContext {})
     } else {
-      same_declarations(file, offset, block, start, next, now_seen)
+      same_declarations(file, offset, block, start, next, next_context)
     }
   }
 }
 
 // What follows the block begins a declaration, so it isn't a `(` that would change a last `fn`, or
 // a name that would change a last `type`.
-proof fn same_start(file: [u8], offset: Int, block: [u8], at: Int, seen: Seen) {
+proof fn same_start(file: [u8], offset: Int, block: [u8], at: Int, context: TokenContext) {
   require has_lines(file, offset, block), 0 <= at < block.size
   require begins_afresh(file, in_file(file, offset, block, block.size))
 
-  claim starts_declaration(file, offset + at, seen) == starts_declaration(block, at, seen)
+  claim starts_declaration(file, offset + at, context) == starts_declaration(block, at, context)
 
   same_token(file, offset, block, at)
 }

@@ -1,32 +1,32 @@
 // Cuts a file into its declarations, and finds places in it again.
 import scan
-import ./layout
 import ./lexer { offset_of }
 import ./problems { Place }
+import ./source_claims
 
 // One declaration's text, from its first token to its last, and its offset in the file.
 pub data Piece { text: Text, start: Size }
 
 pub fn split(file: Str) -> List<Piece> {
-  claim result.map(piece => piece.text) == layout.declarations(file)
+  claim result.map(piece => piece.text) == source_claims.declarations(file)
 
   tokens = lexer.tokenize(file, start_of(file))
-  var pieces = List<Piece>(), first = 0, seen = Seen {}
+  var pieces = List<Piece>(), first = 0, context = TokenContext {}
   for at, token in tokens {
     invariant 0 <= first <= at and offset_of(file, tokens, first) <= offset_of(file, tokens, at)
-    invariant pieces.map(piece => piece.text) + layout.declarations_from(
+    invariant pieces.map(piece => piece.text) + source_claims.declarations_from(
       file,
       offset_of(file, tokens, first),
       offset_of(file, tokens, at),
-      seen.meaning(),
-    ) == layout.declarations(file)
+      context.meaning(),
+    ) == source_claims.declarations(file)
 
-    seen.add(token.spelling)
-    if at + 1 == tokens.size or starts_declaration(tokens[at + 1..], seen) {
+    context.add(token.spelling)
+    if at + 1 == tokens.size or starts_declaration(tokens[at + 1..], context) {
       start = tokens[first].offset
       pieces.push(Piece { text: file[start..token.offset + token.spelling.size], start })
       first = at + 1
-      seen = Seen {}
+      context = TokenContext {}
     }
   }
 
@@ -38,14 +38,26 @@ fn start_of(file: Str) -> Size {
   if file.starts_with("\u{feff}") { 3 } else { 0 }
 }
 
-// What matters about a declaration's tokens so far. Brackets are of all three kinds.
-type Seen { open_braces: Int = 0, open_brackets: Int = 0, could_end: Bool = false }
+// What it takes to tell whether the next token begins a declaration, about the tokens so far in the
+// current one.
+type TokenContext {
+  // A `fn` is a method if a brace is open. Other brackets can't hold a method, so one that's left
+  // open doesn't take in the functions after it. That's why braces are counted by themselves too.
+  open_braces: Int = 0,
 
-spec fn Seen.meaning(self) -> layout.Seen {
-  layout.Seen { open_braces: @open_braces, open_brackets: @open_brackets, could_end: @could_end }
+  open_brackets: Int = 0,   // of all three kinds
+  could_end: Bool = false,  // after a name, a literal or a closing bracket, with none left open
 }
 
-fn Seen.add(edit self, spelling: Str) {
+spec fn TokenContext.meaning(self) -> source_claims.TokenContext {
+  source_claims.TokenContext {
+    open_braces: @open_braces,
+    open_brackets: @open_brackets,
+    could_end: @could_end,
+  }
+}
+
+fn TokenContext.add(edit self, spelling: Str) {
   claim @meaning() == (old self).meaning().and_then(spelling)
 
   if spelling == "\{" { @open_braces += 1 }
@@ -57,19 +69,19 @@ fn Seen.add(edit self, spelling: Str) {
   @could_end = @open_brackets <= 0 and (is_closing or is_literal or is_name(spelling))
 }
 
-fn starts_declaration(tokens: [lexer.Token], seen: Seen) -> Bool {
+fn starts_declaration(tokens: [lexer.Token], context: TokenContext) -> Bool {
   match tokens[0].spelling {
     // Otherwise the word is being used as a name, and the parser will say so.
     "type" | "record" | "interface" | "impl" =>
-      seen.could_end or (tokens.get(1) is some(next) and is_name(next.spelling))
+      context.could_end or (tokens.get(1) is some(next) and is_name(next.spelling))
     // It also starts a method, in braces, and a function's value or type, which has no name.
-    "fn" => seen.open_braces <= 0 and tokens.get(1)?.spelling != "("
+    "fn" => context.open_braces <= 0 and tokens.get(1)?.spelling != "("
     else => false
   }
 }
 
 fn is_name(spelling: Str) -> Bool {
-  claim result == layout.is_name(spelling)
+  claim result == source_claims.is_name(spelling)
 
   spelling[0] is 'a'..='z' | 'A'..='Z' | '_' and not lexer.keywords.has(spelling)
 }

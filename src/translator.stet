@@ -14,7 +14,7 @@ import ./syntax {
   Arm, Assumption, Binding, DataType, Expr, Form, Function, Impl, Interface, Parameter, Signature,
   Typed,
 }
-import ./translation {
+import ./translator_claims {
   Chosen, Lacks, Progress, Setting, are_records, are_rewritten, extends, follows, is_given,
   is_missing_for, is_rewritten, is_supplied, spells,
 }
@@ -335,7 +335,7 @@ fn Translator.spell_out(edit self, place: Place, derivation: Derivation) -> Expr
       var arguments = List<Expr>()
       for at, part in parts {
         invariant arguments.size == at and extends(@names.chosen, old @names.chosen)
-        invariant translation.is_added_name(builder, :builder(header), @names.chosen)
+        invariant translator_claims.is_added_name(builder, :builder(header), @names.chosen)
         invariant every later: Chosen {
           if extends(later, @names.chosen) {
             every done in 0..at { spells(arguments[done], parts[done], @givens, later) }

@@ -1,5 +1,5 @@
 // Where a text's tokens and declarations begin and end, for claims. `lexer.tokenize` and
-// `source.split` are proved to agree.
+// `source.split` are proved to agree. It's kept apart from them so that no slip changes both.
 import ./lexer { is_long_symbol, keywords, word_characters }
 
 // Where reading begins, which is after any byte order mark.
@@ -62,38 +62,39 @@ pub spec fn next_token(text: [u8], at: Int) -> Int {
   if 0 <= at < text.size { gap_end(text, token_end(text, at), false) } else { text.size }
 }
 
-// What matters about a declaration's tokens so far. Brackets are of all three kinds.
-pub spec data Seen { open_braces: Int = 0, open_brackets: Int = 0, could_end: Bool = false }
+// What a declaration's tokens so far say about whether the next one begins another. Only braces
+// hold methods, so they're counted by themselves, and also among the brackets of all three kinds.
+pub spec data TokenContext { open_braces: Int = 0, open_brackets: Int = 0, could_end: Bool = false }
 
-pub spec fn Seen.and_then(self, spelling: [u8]) -> Seen {
+pub spec fn TokenContext.and_then(self, spelling: [u8]) -> TokenContext {
   open_brackets = @open_brackets + brackets_opened(spelling)
   is_operand = is_name(spelling) or is_literal(spelling) or brackets_opened(spelling) < 0
-  Seen {
+  TokenContext {
     open_braces: @open_braces + braces_opened(spelling),
     open_brackets,
     could_end: open_brackets <= 0 and is_operand,
   }
 }
 
-// The text of each declaration from the token at `at` on. The first began at `start`, and `seen` is
-// about its tokens before `at`.
-pub spec fn declarations_from(text: [u8], start: Int, at: Int, seen: Seen) -> [[u8]] {
+// The text of each declaration from the token at `at` on. The first began at `start`, and `context`
+// is about its tokens before `at`.
+pub spec fn declarations_from(text: [u8], start: Int, at: Int, context: TokenContext) -> [[u8]] {
   require 0 <= start <= at <= text.size
   decreases text.size - at
 
   if at == text.size { return [] }
   next = next_token(text, at)
-  now_seen = seen.and_then(spelling_at(text, at))
-  if next == text.size or starts_declaration(text, next, now_seen) {
-    [text[start..token_end(text, at)]] + declarations_from(text, next, next, Seen {})
+  next_context = context.and_then(spelling_at(text, at))
+  if next == text.size or starts_declaration(text, next, next_context) {
+    [text[start..token_end(text, at)]] + declarations_from(text, next, next, TokenContext {})
   } else {
-    declarations_from(text, start, next, now_seen)
+    declarations_from(text, start, next, next_context)
   }
 }
 
 pub spec fn declarations(file: [u8]) -> [[u8]] {
   first = gap_end(file, text_start(file), false)
-  declarations_from(file, first, first, Seen {})
+  declarations_from(file, first, first, TokenContext {})
 }
 
 pub spec fn braces_opened(spelling: [u8]) -> Int {
@@ -115,10 +116,10 @@ pub spec fn is_name(spelling: [u8]) -> Bool {
     and not any keyword in keywords { spelling == keyword.bytes }
 }
 
-pub spec fn starts_declaration(text: [u8], at: Int, seen: Seen) -> Bool {
+pub spec fn starts_declaration(text: [u8], at: Int, context: TokenContext) -> Bool {
   word = spelling_at(text, at)
   next = spelling_at(text, next_token(text, at))
-  if word == "fn" { return seen.open_braces <= 0 and next != "(" }
+  if word == "fn" { return context.open_braces <= 0 and next != "(" }
   (word == "type" or word == "record" or word == "interface" or word == "impl")
-    and (seen.could_end or is_name(next))
+    and (context.could_end or is_name(next))
 }

@@ -33,8 +33,9 @@ pub proof fn moving_lines_is_ignored(file: Str, moved: Str, blocks: [Text], shuf
   order_is_ignored(declarations_of(file), declarations_of(moved))
 }
 
-// Sorting comes before anything else, so no later step can tell what the order was.
-pub fn compile(declarations: [Text]) -> Compiled { compile_in_order(declarations.sorted()) }
+pub fn compile(declarations: [Text]) -> Compiled {
+  compile_in_order(source.numbered(declarations, text => text[..]))
+}
 
 // Any reordering of a program compiles to the same thing, or is rejected for the same reasons.
 pub proof fn order_is_ignored(declarations: [Text], reordered: [Text]) {

@@ -1,4 +1,4 @@
-// Cuts a file into its declarations, and finds places in it again.
+// Cuts a file into its declarations, numbers them, and finds places in the file again.
 import scan
 import ./lexer { offset_of }
 import ./problems { Place }
@@ -86,9 +86,15 @@ fn is_name(spelling: Str) -> Bool {
   spelling[0] is 'a'..='z' | 'A'..='Z' | '_' and not lexer.keywords.has(spelling)
 }
 
-// The compiler numbers the declarations in the order of their texts.
+// Puts declarations in the order of their numbers, by which a `Place` refers to them. Only their
+// texts decide it, so nothing that's done with them afterward can tell how the file was ordered.
+pub fn numbered<T: Copy>(declarations: [T], text_of: fn(T) -> Str) -> List<T> {
+  declarations.sorted_by(text_of)
+}
+
+// Each declaration's offset in the file, by its number.
 pub fn declaration_starts(file: Str) -> List<Size> {
-  split(file).sorted_by(piece => piece.text[..]).map(piece => piece.start)
+  numbered(split(file), piece => piece.text[..]).map(piece => piece.start)
 }
 
 pub fn locate(file: Str, place: Place) -> scan.Position {

@@ -1,10 +1,6 @@
 // Puts the resolver's answers into words.
 import ./givens { Givens }
-import ./heads
-import ./impl_table { ImplTable, Requirement }
-import ./problems { Place }
-import ./rejections { Lack }
-import ./resolver { Derivation, Gap, missing_in }
+import ./resolver { Derivation, Gap }
 import ./syntax { Header }
 
 // `user` is what needs the record, such as the function that's called, and `record` is its code.
@@ -47,31 +43,25 @@ pub fn derived_impl(header: Header) -> Text {
   }
 }
 
-pub fn lack(place: Place, user: Str, gap: Gap, impls: ImplTable, at_hand: Givens) -> Lack {
-  claim result.place == place and result.requirement == missing_in(gap).text()
+// What the program's author could do about a missing requirement.
+pub type Advice = assume | annotate
 
-  var details: List<Text> = ["{user} needs {gap.requirement.text()}"]
+// The lines below a missing requirement: how `user` came to need it, and any advice.
+pub fn details(user: Str, gap: Gap, advice: Advice?) -> List<Text> {
+  var lines: List<Text> = ["{user} needs {gap.requirement.text()}"]
   var last: read Gap = gap
   while last.cause is some(cause) {
-    details.push("{cause.header.text()} applies, but needs {cause.unmet.requirement.text()}")
+    lines.push("{cause.header.text()} applies, but needs {cause.unmet.requirement.text()}")
     last = cause.unmet
   }
 
-  missing = last.requirement
-  if missing.subject is :variable(_) {
-    details.push("add {missing.text()} to this declaration's `where` clause")
-  } else if missing.subject.has_unknown() and could_be_met(missing, impls, at_hand) {
-    details.push("nothing says what type ? is, so add an annotation such as ([]: List[Int])")
+  match advice {
+    some(:assume) =>
+      lines.push("add {last.requirement.text()} to this declaration's `where` clause")
+    some(:annotate) =>
+      lines.push("nothing says what type ? is, so add an annotation such as ([]: List[Int])")
+    none => {}
   }
 
-  is_generic = missing.subject.has_unknown() or not missing.subject.variables().is_empty()
-  Lack { place, requirement: missing.text(), is_generic, details }
-}
-
-// Whether an impl or a record at hand would fit, for some types in place of the unknowns. A record
-// at hand is for a type variable, so it only fits an unknown by itself.
-fn could_be_met(missing: Requirement, impls: ImplTable, at_hand: Givens) -> Bool {
-  Requirement { interface, subject } = missing
-  impls.headers.any(each => each.interface == interface and heads.could_match(each.head, subject))
-    or (subject is :unknown(_) and at_hand.any((given, _) => given.interface == interface))
+  lines
 }

@@ -4,7 +4,7 @@ import server/scenarios
 import ./compiler
 import ./lexer
 import ./main { expect_errors }
-import ./rejections
+import ./missing { Lack }
 import ./source
 import ./testing/author
 import ./testing/outcomes { errors_of, outcome }
@@ -58,7 +58,7 @@ fn blamed(lines: [Text]) -> List<(Text, Text?, Int?)> {
   })
 }
 
-fn lacks_of(lines: [Text]) -> List<rejections.Lack>? {
+fn lacks_of(lines: [Text]) -> List<Lack>? {
   _ = compiler.compile_file(lines.join("\n")) catch rejection {
     if rejection is :missing(lacks) { return lacks }
   }

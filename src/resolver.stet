@@ -16,6 +16,15 @@ pub data Gap { requirement: Requirement, cause: Cause? }
 // An impl applies, but one of its own assumptions can't be met.
 pub data Cause { header: Header, unmet: Box<Gap> }
 
+// The requirement at the end of the chain, which is the one that's reported.
+pub fn Gap.missing(self) -> read Requirement {
+  claim result == missing_in(self)
+
+  var last: read Gap = self
+  while last.cause is some(cause) { last = cause.unmet }
+  last.requirement
+}
+
 pub type Resolution = derived(Derivation) | missing(Gap)
 
 pub fn resolve(impls: ImplTable, givens: Givens, requirement: Requirement) -> Resolution {

@@ -6,6 +6,7 @@ import ./deriving { Demand, Derived }
 import ./explanations
 import ./givens { Givens }
 import ./impl_table { Requirement }
+import ./missing { Lack, Lacks }
 import ./names { Names }
 import ./printer
 import ./problems { Place, nesting_limit }
@@ -15,16 +16,15 @@ import ./syntax {
   Typed,
 }
 import ./translator_claims {
-  Chosen, Lacks, Progress, Setting, are_records, are_rewritten, extends, follows, is_given,
-  is_missing_for, is_rewritten, is_supplied, spells,
+  Chosen, Progress, Setting, are_records, are_rewritten, extends, follows, is_given, is_missing_for,
+  is_rewritten, is_supplied, spells,
 }
 
 pub type Translator {
   definitions: read Definitions,
   names: Names,
 
-  // Each declaration's first lack of each requirement, in the order that they're found. A
-  // declaration is translated from the top down.
+  // A declaration is translated from the top down, so each is noted at its first place there.
   pub readonly lacks: Lacks = Map(),
 
   // These are about the declaration that's being translated.
@@ -313,9 +313,7 @@ fn Translator.resolve(edit self, place: Place, user: Str, requirement: Requireme
   match resolver.resolve(@definitions.impls, @givens, requirement) {
     :derived(derivation) => derivation
     :missing(gap) => {
-      lack = explanations.lack(place, user, gap, @definitions.impls, @givens)
-      key = (place.declaration, lack.requirement)
-      if not @lacks.has(key) { @lacks[key] = lack }
+      missing.note(edit @lacks, Lack(place, user, gap, @definitions.impls, @givens))
       none
     }
   }

@@ -3,9 +3,9 @@ import ./checker { Use }
 import ./definitions { Global }
 import ./givens { Givens }
 import ./impl_table { Requirement }
+import ./missing { Lacks }
 import ./names { Purpose }
 import ./problems { Place }
-import ./rejections { Lack }
 import ./resolver { Derivation, Gap, is_real, is_sound, missing_in }
 import ./syntax { Assumption, Binding, Expr, Header }
 
@@ -15,9 +15,6 @@ pub type Chosen = Map<Purpose, Text>
 pub spec fn extends(later: Chosen, earlier: Chosen) -> Bool {
   every purpose, name in earlier { later.get(purpose) == name }
 }
-
-// The lacks that have been noted, by their declaration and their requirement.
-pub type Lacks = Map<(Int, Text), Lack>
 
 // What only grows as a program is translated.
 pub spec data Progress { chosen: Chosen, lacks: Lacks }

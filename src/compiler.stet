@@ -54,7 +54,7 @@ fn compile_in_order(declarations: [Text]) -> Compiled {
   parsed = parser.parse(declarations) catch problem { fail Rejection.problem(problem) }
   definitions = Definitions(parsed) catch problem { fail Rejection.problem(problem) }
   var translator = Translator(definitions, Names(declarations))
-  compiled = translate(parsed, definitions, edit translator) catch problem {
+  compiled = translate(parsed, edit translator) catch problem {
     // Something else is wrong, so only the first error is reported, of whichever kind.
     fail Rejection.problem(translator.lacks.values().first()?.problem() else problem)
   }
@@ -64,21 +64,8 @@ fn compile_in_order(declarations: [Text]) -> Compiled {
 }
 
 // This goes on past missing requirements, which the translator notes, and fails for anything else.
-fn translate(parsed: Program, definitions: Definitions, edit translator: Translator) -> Compiled {
-  var program = Program {
-    data_types: parsed.data_types
-      + parsed.interfaces.map(interface => translator.interface_record(interface)),
-    functions: parsed.impls.map(impl => translator.impl_builder(impl))
-      + definitions.derived.map(derived => translator.derived_builder(derived))
-      + parsed.functions.map(function => translator.function(function)),
-  }
-
-  if not translator.lacks.is_empty() {
-    for interface in parsed.interfaces {
-      program.functions.push(translator.stand_in_builder(interface))
-    }
-  }
-
+fn translate(parsed: Program, edit translator: Translator) -> Compiled {
+  program = translator.program(parsed)
   check_main(parsed)
   texts = program.data_types.map(printer.data_type) + program.functions.map(printer.function)
   check_output(program, texts)

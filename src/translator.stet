@@ -12,8 +12,8 @@ import ./printer
 import ./problems { Place, nesting_limit }
 import ./resolver { Derivation }
 import ./syntax {
-  Arm, Assumption, Binding, DataType, Expr, Form, Function, Impl, Interface, Parameter, Signature,
-  Typed,
+  Arm, Assumption, Binding, DataType, Expr, Form, Function, Impl, Interface, Parameter, Program,
+  Signature, Typed,
 }
 import ./translator_claims {
   Chosen, Progress, Setting, are_records, are_rewritten, extends, follows, is_given, is_missing_for,
@@ -37,7 +37,20 @@ pub fn Translator.new(definitions: Definitions, take names: Names) -> Translator
   Translator { definitions, names }
 }
 
-pub fn Translator.interface_record(edit self, interface: Interface) -> DataType {
+// A record that can't be built is noted in `lacks`, and gets a stand-in so that the rest of the
+// program can still be checked. The result is only fit to print or run if nothing was noted.
+pub fn Translator.program(edit self, source: Program) -> Program {
+  Program {
+    data_types: source.data_types
+      + source.interfaces.map(interface => @interface_record(interface)),
+    functions: source.impls.map(impl => @written_builder(impl))
+      + @definitions.derived.map(derived => @derived_builder(derived))
+      + source.functions.map(function => @function(function))
+      + @stand_in_builders(source.interfaces),
+  }
+}
+
+fn Translator.interface_record(edit self, interface: Interface) -> DataType {
   parents = interface.parents.map(parent => Typed {
     name: @names.name_for(:parent_field(parent)),
     term: :named(parent, [:variable(interface.variable)]),
@@ -52,13 +65,14 @@ pub fn Translator.interface_record(edit self, interface: Interface) -> DataType 
   }
 }
 
-pub fn Translator.function(edit self, source: Function) -> Function {
+fn Translator.function(edit self, source: Function) -> Function {
   claim if succeeds {
     is_rewritten(source.body, result.body, @setting(@progress()))
   }
 
   signature = source.signature
-  parameters = @assume(signature.assumptions) + signature.parameters
+  @begin_declaration(signature.assumptions)
+  parameters = @record_parameters(signature.assumptions) + signature.parameters
   body = @body(source)
   Function {
     signature: Signature { ..signature, parameters, assumptions: [] },
@@ -67,12 +81,28 @@ pub fn Translator.function(edit self, source: Function) -> Function {
   }
 }
 
-pub fn Translator.impl_builder(edit self, impl: Impl) -> Function {
+fn Translator.written_builder(edit self, impl: Impl) -> Function {
+  @begin_declaration(impl.header.assumptions)
+  @builder(impl)
+}
+
+fn Translator.derived_builder(edit self, derived: Derived) -> Function {
+  Impl { place, header, .. } = derived.impl
+  @begin_declaration(header.assumptions)
+  @comments.add(explanations.derived_impl(header))
+
+  // Translating the method finds the same gaps, but can't say which field has one.
+  for Demand { user, requirement } in derived.demands { _ = @resolve(place, user, requirement) }
+
+  @builder(derived.impl)
+}
+
+fn Translator.builder(edit self, impl: Impl) -> Function {
   Impl { place, header, methods } = impl
   signature = Signature {
     place,
     name: @names.name_for(:builder(header)),
-    parameters: @assume(header.assumptions),
+    parameters: @record_parameters(header.assumptions),
     returns: :named(header.interface, [header.head]),
   }
 
@@ -98,39 +128,12 @@ pub fn Translator.impl_builder(edit self, impl: Impl) -> Function {
   }
 }
 
-pub fn Translator.derived_builder(edit self, derived: Derived) -> Function {
-  Impl { place, header, .. } = derived.impl
-
-  // Translating the method finds the same gaps, but can't say which field has one.
-  @givens = givens.gather(header.assumptions, @definitions.parents)
-  for Demand { user, requirement } in derived.demands { _ = @resolve(place, user, requirement) }
-
-  builder = @impl_builder(derived.impl)
-  Function { ..builder, comments: [explanations.derived_impl(header)] + builder.comments }
-}
-
-// Takes the place of the interface's missing records, so that the rest of a program can be checked.
-// It's well typed for any of them, and is never run.
-pub fn Translator.stand_in_builder(edit self, interface: Interface) -> Function {
-  Interface { place, name, variable, .. } = interface
-  signature = Signature {
-    place,
-    name: @names.name_for(:stand_in(name)),
-    parameters: [],
-    returns: :named(name, [:variable(variable)]),
-  }
-
-  Function { signature, body: @stand_in(place, name) }
-}
-
-fn Translator.stand_in(edit self, place: Place, interface: Str) -> Expr {
-  Expr(place, :call(Expr(place, :name(@names.name_for(:stand_in(interface)))), []))
-}
-
-// Starts on a declaration, and returns the parameters that take its records.
-fn Translator.assume(edit self, assumptions: [Assumption]) -> List<Typed> {
+fn Translator.begin_declaration(edit self, assumptions: [Assumption]) {
   @givens = givens.gather(assumptions, @definitions.parents)
   @comments = Set()
+}
+
+fn Translator.record_parameters(edit self, assumptions: [Assumption]) -> List<Typed> {
   assumptions.map(assumption => Typed {
     name: @names.name_for(:parameter(assumption)),
     term: :named(assumption.interface, [:variable(assumption.variable)]),
@@ -317,6 +320,27 @@ fn Translator.resolve(edit self, place: Place, user: Str, requirement: Requireme
       none
     }
   }
+}
+
+// Takes the place of a missing record of this interface. It's well typed for any, and is never run.
+fn Translator.stand_in(edit self, place: Place, interface: Str) -> Expr {
+  Expr(place, :call(Expr(place, :name(@names.name_for(:stand_in(interface)))), []))
+}
+
+// The functions that the stand-ins call. Each just calls itself.
+fn Translator.stand_in_builders(edit self, interfaces: [Interface]) -> List<Function> {
+  if @lacks.is_empty() { return [] }
+  interfaces.map(interface => {
+    Interface { place, name, variable, .. } = interface
+    signature = Signature {
+      place,
+      name: @names.name_for(:stand_in(name)),
+      parameters: [],
+      returns: :named(name, [:variable(variable)]),
+    }
+
+    Function { signature, body: @stand_in(place, name) }
+  })
 }
 
 fn Translator.spell_out(edit self, place: Place, derivation: Derivation) -> Expr {

@@ -4,17 +4,17 @@ import ./resolver { Derivation, Gap }
 import ./syntax { Header }
 
 // `user` is what needs the record, such as the function that's called, and `record` is its code.
-pub fn derivation(user: Str, record: Str, derived: Derivation, at_hand: Givens) -> Text {
-  var text = "{user} needs {derived.requirement.text()}, and gets {record}"
-  add_steps(edit text, derived, at_hand, 1)
+pub fn passed_record(user: Str, record: Str, derivation: Derivation, at_hand: Givens) -> Text {
+  var text = "{user} needs {derivation.requirement.text()}, and gets {record}"
+  add_steps(edit text, derivation, at_hand, 1)
   text
 }
 
 // Each step is followed by those that it relies on, which are indented further.
-fn add_steps(edit text: Text, derived: Derivation, at_hand: Givens, depth: Int) {
-  match derived.source {
+fn add_steps(edit text: Text, derivation: Derivation, at_hand: Givens, depth: Int) {
+  match derivation.source {
     :built(header, parts) => {
-      add_step(edit text, depth, "{derived.requirement.text()} is built by {header.text()}")
+      add_step(edit text, depth, "{derivation.requirement.text()} is built by {header.text()}")
       for part in parts { add_steps(edit text, part, at_hand, depth + 1) }
     }
     :given(assumption) => {

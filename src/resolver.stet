@@ -25,11 +25,11 @@ pub fn Gap.missing(self) -> read Requirement {
   last.requirement
 }
 
-pub type Resolution = derived(Derivation) | missing(Gap)
+pub type Resolution = found(Derivation) | missing(Gap)
 
 pub fn resolve(impls: ImplTable, givens: Givens, requirement: Requirement) -> Resolution {
   claim match result {
-    :derived(derivation) =>
+    :found(derivation) =>
       derivation.requirement == requirement and is_sound(impls.headers, givens, derivation)
     :missing(gap) => gap.requirement == requirement and is_real(impls.headers, givens, gap)
   }
@@ -40,7 +40,7 @@ pub fn resolve(impls: ImplTable, givens: Givens, requirement: Requirement) -> Re
   if requirement.subject is :variable(variable) {
     assumption = Assumption { interface: requirement.interface, variable }
     if givens.has(assumption) {
-      return :derived(Derivation { requirement, source: :given(assumption) })
+      return :found(Derivation { requirement, source: :given(assumption) })
     }
   }
 
@@ -52,13 +52,13 @@ pub fn resolve(impls: ImplTable, givens: Givens, requirement: Requirement) -> Re
     subject = heads.part_for(header.head, requirement.subject, assumption.variable)
       else panic("an impl only assumes things of its head's variables")
     match resolve(impls, givens, Requirement { interface: assumption.interface, subject }) {
-      :derived(part) => parts.push(part)
+      :found(part) => parts.push(part)
       :missing(gap) =>
         return :missing(Gap { requirement, cause: Cause { header, unmet: Box.of(gap) } })
     }
   }
 
-  :derived(Derivation { requirement, source: :built(header, parts) })
+  :found(Derivation { requirement, source: :built(header, parts) })
 }
 
 // Each step uses a record that's at hand, or an impl that applies with all that the impl needs.

@@ -28,7 +28,7 @@ fn show_for(subject: Str) -> Text {
 
   givens: Givens = Map.of_pairs([(Assumption { interface: "Show", variable: "t" }, none)])
   match resolve(impls, givens, Requirement { interface: "Show", subject: type_of(subject) }) {
-    :derived(derivation) => derivation.outline()
+    :found(derivation) => derivation.outline()
     :missing(gap) => gap.outline()
   }
 }

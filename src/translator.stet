@@ -30,7 +30,7 @@ pub type Translator {
   // These are about the declaration that's being translated.
   givens: Givens = Map(),
   overloaded: Map<Place, Use> = Map(),
-  comments: Set<Text> = Set(),  // A record that's derived again is only explained once.
+  comments: Set<Text> = Set(),  // A record that's needed again is only explained once.
 }
 
 pub fn Translator.new(definitions: Definitions, take names: Names) -> Translator {
@@ -298,7 +298,7 @@ fn Translator.record_for(edit self, place: Place, user: Str, requirement: Requir
   derivation =
     @resolve(place, user, requirement) else return @stand_in(place, requirement.interface)
   record = @spell_out(place, derivation)
-  @comments.add(explanations.derivation(user, printer.expression(record), derivation, @givens))
+  @comments.add(explanations.passed_record(user, printer.expression(record), derivation, @givens))
   record
 }
 
@@ -314,7 +314,7 @@ fn Translator.resolve(edit self, place: Place, user: Str, requirement: Requireme
   }
 
   match resolver.resolve(@definitions.impls, @givens, requirement) {
-    :derived(derivation) => derivation
+    :found(derivation) => derivation
     :missing(gap) => {
       missing.note(edit @lacks, Lack(place, user, gap, @definitions.impls, @givens))
       none

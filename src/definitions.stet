@@ -3,8 +3,8 @@ part interface_rules, derive_rules
 
 import graph
 import ./builtins { Builtin }
-import ./clauses { Need }
-import ./deriving { Derivable, Derived }
+import ./clauses
+import ./deriving { Derivable, DerivedImpl }
 import ./givens { Parents }
 import ./impl_table { ImplTable }
 import ./problems { Place }
@@ -25,7 +25,7 @@ pub type Definitions {
   pub readonly interfaces: Map<Text, Interface> = Map(),
   pub readonly parents: Parents = Map(),
   pub readonly impls: ImplTable = ImplTable(),
-  pub readonly derived: List<Derived> = [],
+  pub readonly derived: List<DerivedImpl> = [],
 }
 
 pub fn Definitions.new(program: Program) -> Definitions {

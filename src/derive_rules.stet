@@ -2,26 +2,17 @@ part of definitions
 
 // Adds an impl for each interface after a `derives`. The written impls have to be there already.
 fn Definitions.add_derived(edit self, derives: [Derive]) {
-  first = @impls.headers.size
-  var needs = List<Need>()
-  for at, Derive { place, interface, type_name } in derives {
+  for Derive { place, interface, type_name } in derives {
     derivable = @derivable(place, interface)
-    derived = deriving.derive(place, derivable, @data_types[type_name], @parents[interface])
-    @add_header(place, derived.impl.header)
-    needs.extend(derived.demands.map(each => Need {
-      impl: first + at,
-      requirement: each.requirement,
-    }))
-
-    @derived.push(derived)
+    position = @add_header(place, derivable.header(@data_types[type_name]))
+    @derived.push(derivable.derive(place, position, @data_types[type_name], @parents[interface]))
   }
 
   // Which impl applies doesn't depend on any `where` clause, so those can be filled in last.
-  found = clauses.smallest(@impls, needs)
-  for at, derive in derives {
-    clause = clauses.tidied(found[first + at], @data_types[derive.type_name].variables, @parents)
-    @impls.set_assumptions(first + at, clause)
-    @derived[at].impl.header = @impls.headers[first + at]
+  found = clauses.smallest(@impls, @derived.flat_map(derived => derived.needs.keys()))
+  for DerivedImpl { position, .. } in @derived {
+    variables = @impls.headers[position].head.variables()
+    @impls.set_assumptions(position, clauses.tidied(found[position], variables, @parents))
   }
 }
 

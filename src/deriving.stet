@@ -2,10 +2,11 @@
 //
 // A method's locals are x, y, rank and names such as x1. They can't hide a method that it calls,
 // and have no underscore, so they can't hide a name that's added later either.
+import ./clauses { Need }
 import ./impl_table { Requirement }
 import ./problems { Place }
 import ./syntax {
-  Arm, Binding, Constructor, DataType, Expr, Function, Header, Impl, Interface, Operator, Signature,
+  Arm, Binding, Constructor, DataType, Expr, Function, Header, Interface, Operator, Signature,
   Typed, wildcard,
 }
 import ./types { Type }
@@ -16,11 +17,13 @@ pub table Derivable | interface: Str | method: Str | parameters: List<Text> | re
   printing          | "Show"         | "show"      | ["x"]                  | "Text"
 }
 
-// `user` is what needs the record, for messages.
-pub data Demand { user: Text, requirement: Requirement }
+// An impl that `derives` asks for. Its header is only kept in the table of impls, at `position`,
+// since its `where` clause is filled in there once all the impls are known.
+pub data DerivedImpl { place: Place, position: Size, method: Function, needs: Needs }
 
-// The demands are every record that the impl needs, for its parents and for its method.
-pub data Derived { impl: Impl, demands: List<Demand> }
+// Every record that an impl needs, for its parents and then for its method. Each is given with the
+// first thing that needs it, for messages.
+pub type Needs = Map<Need, Text>
 
 // Whether the interface has this method and no other.
 pub fn Derivable.describes(self, interface: Interface) -> Bool {
@@ -38,29 +41,38 @@ fn Derivable.signature(self, place: Place, subject: Type) -> Signature {
   Signature { place, name: @method, parameters, returns: types.plain(@returns) }
 }
 
-// The impl has no `where` clause yet, since that depends on the other impls.
-pub fn derive(place: Place, derivable: Derivable, declared: DataType, parents: [Text]) -> Derived {
-  head = declared.term()
-  header = Header { interface: derivable.interface, head, assumptions: [] }
-  var writer = Writer { place }
+// It has no `where` clause yet, since that depends on the other impls.
+pub fn Derivable.header(self, declared: DataType) -> Header {
+  Header { interface: @interface, head: declared.term(), assumptions: [] }
+}
+
+pub fn Derivable.derive(
+  self,
+  place: Place,
+  position: Size,
+  declared: DataType,
+  parents: [Text],
+) -> DerivedImpl {
+  header = @header(declared)
+  var writer = Writer { place, position }
   for interface in parents {
-    writer.demand(header.text(), Requirement { interface, subject: copy head })
+    writer.need(header.text(), Requirement { interface, subject: copy header.head })
   }
 
-  body = match derivable {
+  body = match self {
     :equality => writer.equal(declared)
     :order => writer.less(declared)
     :printing => writer.show(declared)
   }
 
-  method = Function { signature: derivable.signature(place, head), body }
-  Derived { impl: Impl { place, header, methods: [method] }, demands: writer.demands }
+  method = Function { signature: @signature(place, header.head), body }
+  DerivedImpl { place, position, method, needs: writer.needs }
 }
 
 // A field, with the code that gets it from x and from y.
 type Field { description: Text, term: Type, of_x: Expr, of_y: Expr }
 
-type Writer { place: Place, demands: List<Demand> = [] }
+type Writer { place: Place, position: Size, needs: Needs = Map(), call_count: Int = 0 }
 
 fn Writer.equal(edit self, declared: DataType) -> Expr {
   match declared.shape {
@@ -154,15 +166,16 @@ fn Writer.show_case(edit self, case: Constructor) -> Expr {
   @chain(:join, pieces + [@string(")")])
 }
 
-// Calls a method on a field. Every call is written here, so the demands are just what's called.
+// Calls a method on a field. Every call is written here, so the needs are just what's called.
 fn Writer.call(edit self, derivable: Derivable, field: Field) -> Expr {
-  @demand(field.description, Requirement { interface: derivable.interface, subject: field.term })
-  method = Expr(Place { ..@place, serial: @demands.size }, :name(derivable.method))
+  @need(field.description, Requirement { interface: derivable.interface, subject: field.term })
+  @call_count += 1
+  method = Expr(Place { ..@place, serial: @call_count }, :name(derivable.method))
   Expr(@place, :call(method, [field.of_x, field.of_y][..derivable.parameters.size]))
 }
 
-fn Writer.demand(edit self, user: Str, requirement: Requirement) {
-  @demands.push(Demand { user, requirement })
+fn Writer.need(edit self, user: Str, take requirement: Requirement) {
+  _ = @needs.get_or_insert(Need { impl: @position, requirement }, user)
 }
 
 fn Writer.record_fields(self, record: Str, fields: [Typed]) -> List<Field> {

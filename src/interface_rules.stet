@@ -60,15 +60,19 @@ fn Definitions.add_impl(edit self, impl: Impl) {
   place.refuse_repeats("type variable", variables)  // The module heads relies on this.
   @check_assumptions(place, header.assumptions, header.head)
   check_methods(impl, @interface(place, header.interface))
-  @add_header(place, header)
+  _ = @add_header(place, header)
 }
 
-fn Definitions.add_header(edit self, place: Place, header: Header) {
+// Returns its position in the table.
+fn Definitions.add_header(edit self, place: Place, header: Header) -> Size {
+  position = @impls.headers.size
   if @impls.add(header) is some(overlap) {
     fail place.problem("{header.text()} overlaps {overlap.earlier.text()}", [
       "both would apply to {overlap.shared.subject.text()}",
     ])
   }
+
+  position
 }
 
 // An impl has exactly its interface's methods, with the head in place of the interface's variable.

@@ -2,7 +2,7 @@
 // record, and each assumption in a `where` clause a parameter that takes one.
 import ./checker { Use }
 import ./definitions { Definitions }
-import ./deriving { Demand, Derived }
+import ./deriving { DerivedImpl }
 import ./explanations
 import ./givens { Givens }
 import ./impl_table { Requirement }
@@ -12,8 +12,8 @@ import ./printer
 import ./problems { Place, nesting_limit }
 import ./resolver { Derivation }
 import ./syntax {
-  Arm, Assumption, Binding, DataType, Expr, Form, Function, Impl, Interface, Parameter, Program,
-  Signature, Typed,
+  Arm, Assumption, Binding, DataType, Expr, Form, Function, Header, Impl, Interface, Parameter,
+  Program, Signature, Typed,
 }
 import ./translator_claims {
   Chosen, Progress, Setting, are_records, are_rewritten, extends, follows, is_given, is_missing_for,
@@ -83,22 +83,22 @@ fn Translator.function(edit self, source: Function) -> Function {
 
 fn Translator.written_builder(edit self, impl: Impl) -> Function {
   @begin_declaration(impl.header.assumptions)
-  @builder(impl)
+  @builder(impl.place, impl.header, impl.methods)
 }
 
-fn Translator.derived_builder(edit self, derived: Derived) -> Function {
-  Impl { place, header, .. } = derived.impl
+fn Translator.derived_builder(edit self, derived: DerivedImpl) -> Function {
+  DerivedImpl { place, position, method, needs } = derived
+  header = @definitions.impls.headers[position]
   @begin_declaration(header.assumptions)
   @comments.add(explanations.derived_impl(header))
 
   // Translating the method finds the same gaps, but can't say which field has one.
-  for Demand { user, requirement } in derived.demands { _ = @resolve(place, user, requirement) }
+  for need, user in needs { _ = @resolve(place, user, need.requirement) }
 
-  @builder(derived.impl)
+  @builder(place, header, [method])
 }
 
-fn Translator.builder(edit self, impl: Impl) -> Function {
-  Impl { place, header, methods } = impl
+fn Translator.builder(edit self, place: Place, header: Header, methods: [Function]) -> Function {
   signature = Signature {
     place,
     name: @names.name_for(:builder(header)),

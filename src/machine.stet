@@ -3,31 +3,14 @@
 // The language has no loops, so recursion goes as deep as a list is long. The machine therefore
 // keeps its own stack, on which a call in tail position takes no room.
 import ./builtins { Builtin }
-import ./captures { Captures }
 import ./problems { Place }
-import ./ropes { Rope }
+import ./ropes
+import ./scopes { Captures, Scope, bind, look_up }
 import ./syntax { Arm, Expr, Operator, Program, wildcard }
+import ./values { Value, built, closure, linked_list, string, truth }
 
 // This stops an endless recursion, at under 2 GB unless each call keeps much data of its own.
 const default_stack_limit = 5_000_000
-
-type Value =
-  | number(Int)
-  | string(Rope)
-  | built(Frozen<Built>)
-  | record(Frozen<Map<Text, Value>>)
-  | closure(Frozen<Closure>)
-  | constructor(Text)
-  | builtin(Builtin)
-
-type Built { constructor: Text, fields: List<Value> }
-type Closure { parameters: List<Text>, body: Expr, scope: Scope }
-type Scope = Frozen<Locals>?
-
-// The running function's own locals come first, from the innermost out, and then those it captured.
-type Locals =
-  | bound(name: Text, meaning: Value, outer: Scope)
-  | captured(names: Frozen<List<Text>>, meanings: List<Value>)
 
 // An expression that's being evaluated, with the values of the operands that are done.
 type Frame { expr: Expr, scope: Scope, operands: List<Value> = [] }
@@ -40,7 +23,7 @@ type Globals = Map<Text, Value>
 // Returns what `main` returns.
 pub fn run(program: Program, stack_limit: Int = default_stack_limit) -> Text {
   globals = globals_of(program)
-  captured = captures.find(program)
+  captures = Captures(program)
   :closure(main) = globals["main"] else panic("main is a function")
   var stack: List<Frame> = [Frame { expr: main.body, scope: none }]
   loop {
@@ -50,14 +33,17 @@ pub fn run(program: Program, stack_limit: Int = default_stack_limit) -> Text {
       if simple_value(operand, stack[top].scope, globals) is some(value) {
         stack[top].receive(value)
       } else {
-        stack.push(Frame { expr: copy operand, scope: stack[top].scope_for_operand() })
+        expr = copy operand
+        edit waiting = stack[top]
+        scope = if waiting.needs_scope_later() { waiting.scope } else { waiting.scope.take() }
+        stack.push(Frame { expr, scope })
       }
 
       continue
     }
 
     frame = stack.pop() else panic("the stack isn't empty")
-    match frame.finish(globals, captured) {
+    match frame.finish(globals, captures) {
       :continue_with(next) => stack.push(next)
       :value(value) if stack.is_empty() => return value.rope().text()
       :value(value) => stack[stack.size - 1].receive(value)
@@ -109,9 +95,10 @@ fn Frame.next_operand(self) -> read Expr? {
   }
 }
 
-// An operator needs no locals after its right operand, so a deep recursion there doesn't keep them.
-fn Frame.scope_for_operand(edit self) -> Scope {
-  if @expr.form is :binary(_, _, _) and @operands.size == 1 { @scope.take() } else { @scope }
+// Whether the frame may use its locals after the next operand. An operator can't after its right
+// one, so a deep recursion there needn't keep them.
+fn Frame.needs_scope_later(self) -> Bool {
+  not (@expr.form is :binary(_, _, _) and @operands.size == 1)
 }
 
 // The value of a literal or a name. Most operands are these, and they need no frame.
@@ -132,7 +119,7 @@ fn Frame.receive(edit self, take value: Value) {
   @operands.push(value)
 }
 
-fn Frame.finish(self, globals: Globals, captured: Captures) -> Outcome {
+fn Frame.finish(self, globals: Globals, captures: Captures) -> Outcome {
   place = @expr.place
   match @expr.form {
     :number(_) | :string(_) | :name(_) =>
@@ -146,7 +133,7 @@ fn Frame.finish(self, globals: Globals, captured: Captures) -> Outcome {
     :field(_, name) => :value(@operands[0].field(name))
     :call(_, _) => call(@operands[0], @operands[1..])
     :lambda(parameters, body) =>
-      :value(closure(parameters.map(each => each.name), body, narrowed(@scope, captured[place])))
+      :value(closure(parameters.map(each => each.name), body, captures.scope_for(place, @scope)))
     :let_in(_, inner) | :annotated(inner, _) => @then(inner)
     :if_else(_, if_true, if_false) => if @operands[0].is_true() {
       @then(if_true)
@@ -222,83 +209,4 @@ fn operate(place: Place, operator: Operator, left: Value, right: Value) -> Value
   }
 
   :number(Int.of(exact) else fail place.problem("the result doesn't fit in an Int"))
-}
-
-fn bind(outer: Scope, names: [Text], values: [Value]) -> Scope {
-  var scope = outer
-  for at, name in names { scope = Frozen.of(Locals.bound(name, values[at], scope)) }
-
-  scope
-}
-
-// A scope with just these locals, so that a function value keeps nothing else alive. The names are
-// in the scope's order, so one pass finds them all.
-fn narrowed(scope: Scope, wanted: Frozen<List<Text>>) -> Scope {
-  if wanted.is_empty() { return none }
-  var kept = List<Value>(), rest: read Scope = scope
-  kept.reserve(wanted.size)
-  while kept.size < wanted.size and rest is some(:bound(name, meaning, outer)) {
-    if name == wanted[kept.size] { kept.push(meaning) }
-    rest = outer
-  }
-
-  if rest is some(:captured(names, meanings)) {
-    for at, name in names {
-      if kept.size == wanted.size { break }
-      if name == wanted[kept.size] { kept.push(meanings[at]) }
-    }
-  }
-
-  Frozen.of(Locals.captured(wanted, kept))
-}
-
-fn look_up(scope: Scope, wanted: Str) -> Value? {
-  var rest: read Scope = scope
-  while rest is some(:bound(name, meaning, outer)) {
-    if name == wanted { return meaning }
-    rest = outer
-  }
-
-  some(:captured(names, meanings)) = rest else return none
-  meanings[try names.find_where(name => name == wanted)]
-}
-
-fn string(take text: Text) -> Value { :string(ropes.flat(text)) }
-
-fn truth(holds: Bool) -> Value {
-  built(if holds { "True" } else { "False" }, [])
-}
-
-fn built(constructor: Str, fields: [Value]) -> Value {
-  :built(Frozen.of(Built { constructor, fields }))
-}
-
-fn closure(take parameters: List<Text>, body: Expr, scope: Scope) -> Value {
-  :closure(Frozen.of(Closure { parameters, body, scope }))
-}
-
-fn linked_list(items: [Value]) -> Value {
-  var list = built("Nil", [])
-  for item in reverse items { list = built("Cons", [item, list]) }
-  list
-}
-
-fn Value.int(self) -> Int {
-  :number(value) = self else panic("the checker saw that this is an Int")
-  value
-}
-
-fn Value.rope(self) -> read Rope {
-  :string(value) = self else panic("the checker saw that this is a Text")
-  value
-}
-
-fn Value.is_true(self) -> Bool {
-  :built(value) = self else panic("the checker saw that this is a Bool")
-  value.constructor == "True"
-}
-
-fn Value.field(self, name: Str) -> Value {
-  :record(fields) = self else panic("the checker saw that this is a record")
-  fields.value[name]
 }

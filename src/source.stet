@@ -88,7 +88,7 @@ fn is_name(spelling: Str) -> Bool {
 
 // Puts declarations in the order of their numbers, by which a `Place` refers to them. Only their
 // texts decide it, so nothing that's done with them afterward can tell how the file was ordered.
-pub fn numbered<T: Copy>(declarations: [T], text_of: fn(T) -> Str) -> List<T> {
+pub fn numbered<T: Copy>(take declarations: List<T>, text_of: fn(T) -> Str) -> List<T> {
   declarations.sorted_by(text_of)
 }
 

@@ -10,8 +10,8 @@
    couldn't aren't.
 4. **Reordering.** Reordering my declarations changes neither the compiled program, nor what it
    prints, nor why it's rejected, apart from the syntax errors under "Limits". A list of missing
-   requirements shows or counts the same ones, but their order, their places and the ten shown follow
-   the file.
+   requirements shows or counts the same ones, but their order, their places and the ten shown
+   follow the file.
 5. **Meaning.** The compiled program has no overloading left, is well typed, and computes what my
    source means.
 6. **Explanations.** Each record that's passed is explained, by steps that are true and that lead to
@@ -21,18 +21,18 @@
 8. **Derived impls.** A derived impl computes what "Deriving" says, whatever names my program uses,
    and every rule for written impls holds for it.
 9. **Function values.** A function value keeps alive only the locals that it names, so the memory of
-   a loop that passes one doesn't grow with its rounds. It keeps each of them whole, even if it reads
-   only one field. So a loop does grow if each round's function names a record that holds the last
-   round's function. Reading the field first, with a `let`, avoids that.
+   a loop that passes one doesn't grow with its rounds. It keeps each of them whole, even if it
+   reads only one field. So a loop does grow if each round's function names a record that holds the
+   last round's function. Reading the field first, with a `let`, avoids that.
 10. **Joining texts.** Building a text with `++`, from either end, takes time roughly in proportion
     to its length.
 
 ## Other rules
 - A more specific impl never wins over a general one. They overlap, whatever their `where` clauses.
-- A program that gets just one error gets the first that's found, which may be a missing requirement.
-  Declarations are checked in the order of their texts, and not of the file.
-- A missing `}` is reported at the `{` that's left open, unless a word that can't come there, such as
-  a `)`, is met first.
+- A program that gets just one error gets the first that's found, which may be a missing
+  requirement. Declarations are checked in the order of their texts, and not of the file.
+- A missing `}` is reported at the `{` that's left open, unless a word that can't come there, such
+  as a `)`, is met first.
 - The output has data types, then interfaces' records, then impls' builders, then functions. It has
   no `where` or `derives`, and the source's comments and layout are dropped.
 - A name that the compiler adds gets a suffix, such as `_2`, if the source has that word anywhere.
@@ -40,8 +40,8 @@
 - Where a `where` clause leads to a record by several routes, the shortest is used, and of those the
   one that's written first.
 - A record that one declaration needs several times for the same function is explained once.
-- No type is chosen by default. A call such as `show([])` is rejected, with `?` for the unknown type,
-  even if there's only one impl that it could mean. It's accepted if the unknown type makes no
+- No type is chosen by default. A call such as `show([])` is rejected, with `?` for the unknown
+  type, even if there's only one impl that it could mean. It's accepted if the unknown type makes no
   difference, as with an `impl Show[List[a]]` that has no `where` clause.
 - A `let` has one type, and isn't generic. A record's type has to be known, from what's to the left,
   before one of its fields is read.
@@ -91,9 +91,9 @@
 - The `where` clause has just what the fields and the interface's parents need, less any assumption
   that another gives through its parents. It's listed by the type's variables, in declared order,
   and then by interface name.
-- A requirement that can't be met rejects the program, even if nothing uses the impl. The error is at
-  the interface's name after `derives`, and its details name the constructor or the record's field.
-  Parents are checked before fields, and a field's `Ord` before its `Eq`.
+- A requirement that can't be met rejects the program, even if nothing uses the impl. The error is
+  at the interface's name after `derives`, and its details name the constructor or the record's
+  field. Parents are checked before fields, and a field's `Ord` before its `Eq`.
 - Derived impls are checked and printed after written ones, in the order of their `derives` list.
   The `# Derived:` line is the first of its builder's comment.
 - A type with 1,000 constructors, or a record with 200 fields, derives all three in about a second.

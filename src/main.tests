@@ -82,6 +82,29 @@ test "a reader that goes away ends the tool with 141" with scenarios {
   })
 }
 
+const readme: [u8] = embed "../README.md"
+const show: [u8] = embed "../examples/show.dp"
+
+// Whether README.md has this text as a block of code.
+fn is_in_readme(text: Str) -> Bool {
+  block = text.lines().map(line => if line.is_empty() { Text("\n") } else { "    {line}\n" })
+  readme.contains("\n{block.join("")}\n")
+}
+
+test "the README's first program runs as shown" with scenarios {
+  input = show.utf8_lossy()
+  with_tool(() => {
+    compiled = run_command("compile -", input).stdout
+    printed = run_command("run -", input).stdout
+    error = run_command("run -", input: input.replace("1, 2", "True")).stderr
+    expect is_in_readme(input)
+    expect is_in_readme("$ tmp/main run examples/show.dp\n{printed}")
+    expect is_in_readme("$ tmp/main compile examples/show.dp\n{compiled}")
+    expect is_in_readme("$ sed 's/1, 2/True/' examples/show.dp | tmp/main run -\n{error}")
+    expect run_command("run -", input: compiled) == CommandResult { stdout: printed }
+  })
+}
+
 const in_order: [u8] = embed "../examples/in_order.dp"
 const in_order_compiled: [u8] = embed "../examples/in_order.compiled.dp"
 const shapes: [u8] = embed "../examples/shapes.dp"

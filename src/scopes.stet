@@ -34,7 +34,8 @@ pub fn look_up(scope: Scope, wanted: Str) -> Value? {
 // since each is at its own `fn`, or at the method or the name that it was made for.
 //
 // Each list is in a scope's order, with the innermost first, so that `scope_for` finds all of it in
-// one pass. So the Finder and the machine both bind names in the order that the source has them.
+// one pass. That relies on the Finder binding names as a run does, in the order that they're
+// written.
 pub type Captures { names: Map<Place, Frozen<List<Text>>> }
 
 pub fn Captures.new(program: Program) -> Captures {

@@ -24,7 +24,7 @@ pub type Translator {
   definitions: read Definitions,
   names: Names,
 
-  // A declaration is translated from the top down, so each is noted at its first place there.
+  // A declaration is translated from the top down, so a lack is noted at its first place there.
   pub readonly lacks: Lacks = Map(),
 
   // These are about the declaration that's being translated.

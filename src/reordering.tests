@@ -8,7 +8,7 @@ import ./missing { Lack }
 import ./source
 import ./testing/author
 import ./testing/outcomes { errors_of, outcome }
-import ./testing/snippets { idle_main, library }
+import ./testing/snippets { idle_main, library, with_library }
 
 test "shuffling a file changes neither what it compiles to nor why it's rejected" (seed: u64) {
   ending = each(`show([1])`, `show(True) ++ shout("")`, `"" fn f() -> A = 1 fn g() -> B = 1`)
@@ -66,6 +66,22 @@ fn lacks_of(lines: [Text]) -> List<Lack>? {
   none
 }
 
+fn expect_same_errors(lines: [Text], moved: [Text]) {
+  // A list of missing requirements follows the file, but what it's made from doesn't.
+  if lacks_of(lines) is some(lacks) {
+    expect lacks_of(moved) == lacks
+  } else {
+    expect blamed(moved) == blamed(lines)
+  }
+}
+
+// The damage below seldom leads to this.
+test "a program lacks the same requirements when it's reversed" {
+  lines = with_library("show(True)", `fn f() -> Text = show("") ++ show(False)`)
+  expect lacks_of(lines)?.size == 3
+  expect_same_errors(lines, lines.reversed())
+}
+
 // Cuts the words short, or drops, adds or replaces one. The first two are kept, so that they still
 // begin a declaration.
 fn damaged(edit rng: random.Rng, words: [Text]) -> List<Text> {
@@ -91,14 +107,7 @@ test "a damaged declaration gets the same error at the same word, wherever it is
     victim = rng.below(lines.size)
     _ = lines.remove(victim)
     lines.push(damaged(edit rng, declarations[victim]).join(" "))
-    moved = rng.sample(lines, lines.size)
-
-    // A list of missing requirements follows the file, but what it's made from doesn't.
-    if lacks_of(lines) is some(lacks) {
-      expect lacks_of(moved) == lacks
-    } else {
-      expect blamed(moved) == blamed(lines)
-    }
+    expect_same_errors(lines, rng.sample(lines, lines.size))
   }
 }
 
